@@ -1,0 +1,16 @@
+# Notes
+
+## Open questions
+- **How many degrees of seriousness are there?** SPEC.md names minor and serious faults, and also speaks of "a less serious one". There are three: minor, serious and critical. Once no minor entry is left, a critical fault may evict a serious one. Firmware that uses only the first two never has a serious entry evicted.
+- **Who wins between equals in a full table?** A new minor fault evicts an old one, so that the table stays current. A serious or critical entry stays, since the first such faults tend to explain the later ones.
+- **Which subsystems and phases does the machine have?** SPEC.md lists none, so fault.stet has eight likely ones of each. They can be renamed freely, but a ninth wouldn't fit in a key.
+- **Is there a clock that survives a restart?** The package assumes so. It takes a 32-bit time from its caller, in any unit, and a lower number is always earlier.
+- **Does the tally have to survive a power cut?** SPEC.md doesn't say, so the package saves nothing, and has no checksum. Where its bytes live is up to the firmware.
+
+## Rules that must always hold
+1. A serious fault is never evicted for a less serious one.
+2. Removing an entry never makes another unreachable.
+3. Every occurrence is counted, once, in its entry or in its subsystem's total.
+4. A counter at its maximum stays there, and is flagged.
+5. The whole tally fits in half a kilobyte, and needs no heap.
+6. A broken link is reported by the check, and never crashes or hangs the machine.

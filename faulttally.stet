@@ -2,3 +2,12 @@
 // runs out.
 
 pub module
+
+must not panic
+
+import ./fault as faults
+
+pub type Fault = faults.Fault
+pub type Phase = faults.Phase
+pub type Severity = faults.Severity
+pub type Subsystem = faults.Subsystem

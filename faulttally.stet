@@ -5,9 +5,11 @@ pub module
 
 must not panic
 
+import ./counters
 import ./fault as faults
 
 pub type Fault = faults.Fault
+pub type Occurrences = counters.Occurrences
 pub type Phase = faults.Phase
 pub type Severity = faults.Severity
 pub type Subsystem = faults.Subsystem

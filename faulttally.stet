@@ -7,8 +7,13 @@ must not panic
 
 import ./counters
 import ./fault as faults
+import ./slots
 
+pub type Slot = slots.Slot
+
+pub type Damage = slots.Damage
 pub type Fault = faults.Fault
+pub type Flaw = slots.Flaw
 pub type Occurrences = counters.Occurrences
 pub type Phase = faults.Phase
 pub type Severity = faults.Severity

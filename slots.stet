@@ -1,0 +1,82 @@
+// The coalesced hash table. A key goes in its home slot if that's vacant. Otherwise it goes in any
+// vacant slot, which is linked in right after its home. That slot may be a later key's home, so
+// chains from different homes grow together.
+//
+// Every field is a plain number, and no function trusts a link, so damaged memory can't send one
+// out of bounds or into an endless loop.
+
+import ./counters { Counters, Occurrences }
+
+const slot_bits = 5
+
+// How many entries a tally holds. Each takes 13 bytes.
+export const capacity = 1 << slot_bits
+
+const vacant: u16 = 0
+const end_of_chain: u8 = 0
+
+pub type Slot = Int where 0 <= it < capacity
+
+// What's wrong with a table's memory. No sequence of calls can cause any of these.
+pub table Flaw  | description: Str {
+  bad_link      | "links to a slot that doesn't exist"
+  endless_chain | "is on a chain that never ends"
+}
+
+pub data Damage { flaw: Flaw, slot: Slot }
+
+Damage is Shown {
+  fn text(self) -> Text {
+    "the fault tally is damaged: slot {@slot} {@flaw.description}"
+  }
+}
+
+// A link is one more than the slot that it leads to, so that a table of zeros is an empty one.
+pub data Slots { counters: Counters<capacity>, keys: [u16; capacity], links: [u8; capacity] }
+
+// Where a key is, and the slot that links to it. A key in its home slot always begins a chain.
+pub data Place { slot: Slot, previous: Slot? }
+
+pub fn Slots.new() -> Slots {
+  Slots { counters: Counters.new(), keys: [vacant; capacity], links: [end_of_chain; capacity] }
+}
+
+// Fibonacci hashing, which scatters neighboring codes and phases.
+pub fn home_of(key: u16) -> Slot { Int((u32(key) *% 0x9e37_79b1) >> (32 - slot_bits)) }
+
+pub fn Slots.is_vacant(self, slot: Slot) -> Bool { @keys[slot] == vacant }
+
+pub fn Slots.find(self, key: u16) -> Place? fails Damage {
+  claim if succeeds and result is some(place) { @keys[place.slot] == key }
+
+  var place = Place { slot: home_of(key), previous: none }
+  for _ in 0..capacity {
+    if @keys[place.slot] == key { return place }
+    place = Place { slot: try @next(place.slot), previous: place.slot }
+  }
+
+  fail Damage { flaw: :endless_chain, slot: place.slot }
+}
+
+// Adds a key that isn't in the table. `spare` is a vacant slot, for when its home is taken.
+pub fn Slots.insert(edit self, key: u16, occurrences: Occurrences, spare: Slot) {
+  proved require @is_vacant(spare)
+
+  home = home_of(key)
+  slot = if @is_vacant(home) { home } else { spare }
+  @keys[slot] = key
+  @counters.set(slot, occurrences)
+  if slot != home { @link_after(home, slot) }
+}
+
+fn Slots.next(self, slot: Slot) -> Slot? fails Damage {
+  link = @links[slot]
+  if link == end_of_chain { return none }
+  if link > capacity { fail Damage { flaw: :bad_link, slot } }
+  Int(link) - 1
+}
+
+fn Slots.link_after(edit self, home: Slot, slot: Slot) {
+  @links[slot] = @links[home]
+  @links[home] = u8(slot + 1)
+}

@@ -6,6 +6,7 @@
 // out of bounds or into an endless loop.
 
 import ./counters { Counters, Occurrences }
+import ./fault { level_of }
 
 const slot_bits = 5
 
@@ -21,6 +22,9 @@ pub type Slot = Int where 0 <= it < capacity
 pub table Flaw  | description: Str {
   bad_link      | "links to a slot that doesn't exist"
   endless_chain | "is on a chain that never ends"
+  stray_link    | "has a link that it shouldn't have"
+  unreachable   | "holds an entry that a search doesn't find"
+  bad_key       | "holds something that isn't a fault"
 }
 
 pub data Damage { flaw: Flaw, slot: Slot }
@@ -68,6 +72,44 @@ pub fn Slots.insert(edit self, key: u16, occurrences: Occurrences, spare: Slot) 
   @counters.set(slot, occurrences)
   if slot != home { @link_after(home, slot) }
 }
+
+// Fails with the first flaw that it finds in the keys and links.
+pub fn Slots.check(self) fails Damage {
+  claim if succeeds {
+    every slot in 0..capacity { @is_vacant(slot) or @is_reachable(slot) }
+  }
+
+  var linked_to: u32 = 0
+  for slot in 0..capacity {
+    next = @next(slot) else continue
+    bit = u32(1) << next
+    if @is_vacant(slot) or not @is_displaced(next) or (linked_to & bit) != 0 {
+      fail Damage { flaw: :stray_link, slot }
+    }
+
+    linked_to |= bit
+  }
+
+  for slot in 0..capacity {
+    if not @is_vacant(slot) { @check_entry(slot) }
+  }
+}
+
+fn Slots.check_entry(self, slot: Slot) fails Damage {
+  if level_of(@keys[slot]) == 0 { fail Damage { flaw: :bad_key, slot } }
+  if not @is_reachable(slot) { fail Damage { flaw: :unreachable, slot } }
+
+  var at = slot
+  for _ in 0..capacity { at = @next(at) else return }
+  fail Damage { flaw: :endless_chain, slot }
+}
+
+// Whether a slot holds a key whose home is elsewhere.
+fn Slots.is_displaced(self, slot: Slot) -> Bool {
+  not @is_vacant(slot) and home_of(@keys[slot]) != slot
+}
+
+fn Slots.is_reachable(self, slot: Slot) -> Bool fails Damage { @find(@keys[slot])?.slot == slot }
 
 fn Slots.next(self, slot: Slot) -> Slot? fails Damage {
   link = @links[slot]

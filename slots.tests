@@ -19,8 +19,10 @@ fn with_homes(homes: [Int]) -> Slots {
   slots
 }
 
-// Whether the table has just these keys, and a search finds each with its own counts.
+// Whether the table has just these keys, and a search finds each with its own counts. It fails if
+// the table doesn't pass its own check.
 fn Slots.holds_just(self, keys: [u16]) -> Bool {
+  @check()
   for key in keys {
     place = @find(key) else return false
     if @counters.get(place.slot) != occurrences_for(key) { return false }
@@ -51,4 +53,58 @@ test "a search fails at a link that's out of range or loops" {
   expect slots.find(absent) fails Damage { flaw: :bad_link, slot: 0 }
   slots.links[0] = 10
   expect slots.find(absent) fails Damage { flaw: :endless_chain, .. }
+}
+
+test "the check notices any change to any one link" {
+  sound = match each(0..3) {
+    0 => Slots.new()
+    1 => with_homes([9, 9, 0, 9, 1, 20, 20, 31])
+    else => with_homes(List.filled_by(capacity, i => i % 5))
+  }
+
+  expect sound.check() succeeds
+  for slot in 0..capacity {
+    var slots = copy sound
+    for link in 0..=255 {
+      slots.links[slot] = u8(link)
+      if slots != sound { expect slots.check() fails Damage { .. } }
+    }
+  }
+}
+
+test "the check names each flaw and its slot" {
+  // The chains are 9, 0, 1 and 20, 2.
+  var slots = with_homes([9, 9, 0, 20, 20])
+  (slot, target, expected) = each(
+    (1, 32, Damage { flaw: :bad_link, slot: 1 }),
+    (5, 2, Damage { flaw: :stray_link, slot: 5 }),    // from a vacant slot
+    (1, 5, Damage { flaw: :stray_link, slot: 1 }),    // to a vacant slot
+    (1, 20, Damage { flaw: :stray_link, slot: 1 }),   // to the start of a chain
+    (2, 1, Damage { flaw: :stray_link, slot: 2 }),    // into the middle of one
+    (0, -1, Damage { flaw: :unreachable, slot: 1 }),  // to nothing
+  )
+
+  slots.links[slot] = u8(target + 1)
+  expect slots.check() fails damage and damage == expected
+}
+
+test "the check notices a ring, even though each key on it can be found" {
+  var slots = Slots.new()
+  slots.keys[0] = key_with_home(1, 0x4000)
+  slots.keys[1] = key_with_home(0, 0x4000)
+  slots.links[0] = 2
+  slots.links[1] = 1
+  expect slots.check() fails Damage { flaw: :endless_chain, slot: 0 }
+}
+
+test "the check notices a key that's there twice" {
+  var slots = with_homes([9, 9])
+  slots.keys[0] = slots.keys[9]
+  expect slots.check() fails Damage { flaw: :unreachable, slot: 0 }
+}
+
+test "the check notices a key with no severity" {
+  var slots = Slots.new()
+  slots.keys[9] = key_with_home(9, 1)
+  expect slots.check() fails Damage { flaw: :bad_key, slot: 9 }
 }

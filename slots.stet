@@ -73,6 +73,47 @@ pub fn Slots.insert(edit self, key: u16, occurrences: Occurrences, spare: Slot) 
   if slot != home { @link_after(home, slot) }
 }
 
+// Removes the key that `find` found, and returns the slot that ends up vacant.
+//
+// A key further down the chain may have the emptied slot as its home, so it wouldn't do to link
+// around it. The chain is cut there instead, and each later key moves into the hole if that's its
+// home, or else is linked in after its home again. A key's home comes before it on the chain, so by
+// then that home has been dealt with.
+pub fn Slots.remove(edit self, place: Place) -> Slot fails Damage {
+  claim if succeeds { @is_vacant(result) }
+
+  // Every other entry stays in the table with its counts, even if a damaged link stops the work.
+  claim @has_entries_of(old self, place.slot)
+
+  // And a search still finds each of them.
+  tested claim if (old self).check() succeeds and (old self).is_place(place) {
+    succeeds and @check() succeeds
+  }
+
+  if place.previous is some(previous) { @links[previous] = end_of_chain }
+  var hole = place.slot
+  @keys[hole] = vacant
+
+  var rest = @cut_after(hole)
+  for _ in 0..capacity {
+    invariant @is_vacant(hole)
+    invariant @has_entries_of(old self, place.slot)
+
+    slot = rest else return hole
+    rest = @cut_after(slot)
+    home = home_of(@keys[slot])
+    if home == hole {
+      @keys.swap(hole, slot)
+      @counters.set(hole, @counters.get(slot))
+      hole = slot
+    } else {
+      @link_after(home, slot)
+    }
+  }
+
+  fail Damage { flaw: :endless_chain, slot: place.slot }
+}
+
 // Fails with the first flaw that it finds in the keys and links.
 pub fn Slots.check(self) fails Damage {
   claim if succeeds {
@@ -121,4 +162,29 @@ fn Slots.next(self, slot: Slot) -> Slot? fails Damage {
 fn Slots.link_after(edit self, home: Slot, slot: Slot) {
   @links[slot] = @links[home]
   @links[home] = u8(slot + 1)
+}
+
+// Ends a chain at this slot, and returns where the rest of it starts.
+fn Slots.cut_after(edit self, slot: Slot) -> Slot? fails Damage {
+  rest = @next(slot)
+  @links[slot] = end_of_chain
+  rest
+}
+
+// Whether this is where `find` says that one of the table's keys is.
+spec fn Slots.is_place(self, place: Place) -> Bool {
+  not @is_vacant(place.slot) and @find(@keys[place.slot]) returns found and found == place
+}
+
+pub spec fn Slots.has_entry(self, key: u16, occurrences: Occurrences) -> Bool {
+  any slot in 0..capacity { @keys[slot] == key and @counters.get(slot) == occurrences }
+}
+
+// Whether every entry of `before` is here unchanged, apart from the one in the slot `except`.
+pub spec fn Slots.has_entries_of(self, before: Slots, except: Int) -> Bool {
+  every slot in 0..capacity {
+    slot == except
+      or before.is_vacant(slot)
+      or @has_entry(before.keys[slot], before.counters.get(slot))
+  }
 }

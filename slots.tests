@@ -1,3 +1,4 @@
+import random
 import ./helpers { key_with_home }
 
 // Each key gets counts of its own, so that a test notices if they're parted.
@@ -107,4 +108,58 @@ test "the check notices a key with no severity" {
   var slots = Slots.new()
   slots.keys[9] = key_with_home(9, 1)
   expect slots.check() fails Damage { flaw: :bad_key, slot: 9 }
+}
+
+// Removes the key in a slot, and returns whether all the others can still be found.
+fn Slots.survives_removing(edit self, slot: Slot) -> Bool {
+  key = @keys[slot]
+  others = @keys.filter(other => other != vacant and other != key)
+  _ = @remove(@find(key) else return false)
+  @find(key) is none and @holds_just(others)
+}
+
+test "a key whose home is emptied moves into it" {
+  var slots = with_homes([9, 9, 0])
+  third = slots.keys[1]
+  expect slots.remove(Place { slot: 0, previous: 9 }) == 1
+  expect slots.find(third) == Place { slot: 0, previous: none }
+  expect slots.next(9) is none
+}
+
+test "any key can be removed, however five keys have collided in five slots" {
+  set_time_limit(120s)
+  for choice in 0..5.pow(5) {
+    full = with_homes(List.filled_by(5, digit => choice / 5.pow(digit) % 5))
+    for slot in 0..5 {
+      var slots = copy full
+      expect slots.survives_removing(slot)
+    }
+  }
+}
+
+test "any key can be removed from a chain that fills the table" {
+  // In the second, each key's home holds the key before it, so a removal moves all the later ones.
+  homes = each(List.filled(capacity, 17), List.filled_by(capacity, i => max(i - 1, 0)))
+  for slot in 0..capacity {
+    var slots = with_homes(homes)
+    expect slots.survives_removing(slot)
+  }
+}
+
+test "no key is lost as a crowded table turns over" (seed: u32, last_home: Slot) {
+  var rng = random.new(seed), slots = Slots.new()
+  for _ in 0..200 {
+    slot = rng.below(capacity)
+    if slots.keys.has(vacant) and rng.below(4) > 0 {
+      _ = slots.add_with_home(rng.below(last_home + 1))
+    } else if not slots.is_vacant(slot) {
+      expect slots.survives_removing(slot)
+    }
+  }
+}
+
+test "a removal fails at a link that's out of range" {
+  var slots = with_homes([9, 9, 9, 9])
+  slots.links[0] = 200
+  expect slots.remove(Place { slot: 9, previous: none }) fails Damage { flaw: :bad_link, slot: 0 }
 }

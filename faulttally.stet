@@ -8,6 +8,7 @@ must not panic
 import ./counters
 import ./fault as faults
 import ./slots
+import ./totals
 
 pub type Slot = slots.Slot
 
@@ -18,3 +19,4 @@ pub type Occurrences = counters.Occurrences
 pub type Phase = faults.Phase
 pub type Severity = faults.Severity
 pub type Subsystem = faults.Subsystem
+pub type Total = totals.Total

@@ -1,16 +1,19 @@
 // Tallies an espresso machine's faults in half a kilobyte, and protects the serious ones when space
 // runs out.
+//
+// Each combination of fault and brewing phase gets an entry, while there's room. Whatever has no
+// entry is folded into a total for its subsystem, so every occurrence is counted somewhere.
+//
+// A call fails with Damage only if something else has written over the tally's memory.
 
 pub module
 
 must not panic
 
-import ./counters
-import ./fault as faults
-import ./slots
-import ./totals
-
-pub type Slot = slots.Slot
+import ./counters { once }
+import ./fault as faults { pack, unpack }
+import ./slots { Place, Slots }
+import ./totals { Totals }
 
 pub type Damage = slots.Damage
 pub type Fault = faults.Fault
@@ -18,5 +21,73 @@ pub type Flaw = slots.Flaw
 pub type Occurrences = counters.Occurrences
 pub type Phase = faults.Phase
 pub type Severity = faults.Severity
+pub type Slot = slots.Slot
 pub type Subsystem = faults.Subsystem
 pub type Total = totals.Total
+
+pub data Entry { fault: Fault, phase: Phase, occurrences: Occurrences }
+
+// Where an occurrence was counted.
+pub type Outcome =
+  | counted          // In the entry that it already had.
+  | added            // In a new entry.
+  | replaced(Entry)  // In a new entry, after this one was folded into its total to make room.
+  | folded           // In its subsystem's total, since no entry could be evicted for it.
+
+// It takes 504 bytes, and holds no pointers.
+pub type Tally { slots: Slots, totals: Totals }
+
+export fn Tally.new() -> Tally { Tally { slots: Slots.new(), totals: Totals.new() } }
+
+// Counts one occurrence. The time can be in any unit, from a clock that doesn't start over.
+export fn Tally.record(edit self, fault: Fault, phase: Phase, time: u32) -> Outcome fails Damage {
+  key = pack(fault, phase)
+  if @slots.find(key) is some(place) {
+    @slots.counters.add(place.slot, once(time))
+    return :counted
+  }
+
+  weakest = @slots.weakest()
+  if @slots.is_vacant(weakest) {
+    @slots.insert(key, once(time), weakest)
+    return :added
+  }
+
+  held = @entry_in(weakest) else fail Damage { flaw: :bad_key, slot: weakest }
+  if not may_evict(fault.severity, held.fault.severity) {
+    @totals.add(fault, once(time))
+    return :folded
+  }
+
+  spare = @fold(held.fault, @slots.place_of(weakest))
+  @slots.insert(key, once(time), spare)
+  :replaced(held)
+}
+
+// What a combination's entry has counted since it was made, or none if it has no entry now.
+export fn Tally.get(self, fault: Fault, phase: Phase) -> Occurrences? fails Damage {
+  place = try @slots.find(pack(fault, phase))
+  @slots.counters.get(place.slot)
+}
+
+// A subsystem's occurrences that no entry holds, or none if there haven't been any.
+export fn Tally.total(self, subsystem: Subsystem) -> Total? { @totals.get(subsystem) }
+
+// Minor faults take turns, so that the table stays current. Among worse ones the earlier stays,
+// since it often explains those that follow.
+table may_evict(newcomer: Severity, held: Severity) -> Bool {
+  _         | :minor   => true
+  :critical | :serious => true
+  _         | _        => false
+}
+
+// Moves an entry's occurrences to its subsystem's total, and returns the slot that this frees.
+fn Tally.fold(edit self, fault: Fault, place: Place) -> Slot fails Damage {
+  @totals.add(fault, @slots.counters.get(place.slot))
+  @slots.remove(place)
+}
+
+fn Tally.entry_in(self, slot: Slot) -> Entry? {
+  (fault, phase) = try unpack(@slots.keys[slot])
+  Entry { fault, phase, occurrences: @slots.counters.get(slot) }
+}

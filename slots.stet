@@ -62,6 +62,28 @@ pub fn Slots.find(self, key: u16) -> Place? fails Damage {
   fail Damage { flaw: :endless_chain, slot: place.slot }
 }
 
+// The place of the key that's in a slot.
+pub fn Slots.place_of(self, slot: Slot) -> Place fails Damage {
+  claim if succeeds { result.slot == slot }
+
+  if @find(@keys[slot]) is some(place) and place.slot == slot { return place }
+  fail Damage { flaw: :unreachable, slot }
+}
+
+// The slot that's least worth keeping: a vacant one if there is one, or else the least serious
+// entry. Between equals it's the one that has been quiet the longest, and then the lowest key.
+pub fn Slots.weakest(self) -> Slot {
+  // Each slot's rank is one number that ends with the slot, so the scan needs no branches.
+  var lowest = Int.max_value()
+  for slot, key in @keys {
+    rank =
+      (level_of(key) << 53) + (Int(@counters.lasts[slot]) << 21) + (Int(key) << slot_bits) + slot
+    lowest = min(lowest, rank)
+  }
+
+  lowest % capacity
+}
+
 // Adds a key that isn't in the table. `spare` is a vacant slot, for when its home is taken.
 pub fn Slots.insert(edit self, key: u16, occurrences: Occurrences, spare: Slot) {
   proved require @is_vacant(spare)
@@ -117,7 +139,7 @@ pub fn Slots.remove(edit self, place: Place) -> Slot fails Damage {
 // Fails with the first flaw that it finds in the keys and links.
 pub fn Slots.check(self) fails Damage {
   claim if succeeds {
-    every slot in 0..capacity { @is_vacant(slot) or @is_reachable(slot) }
+    every slot in 0..capacity { @is_vacant(slot) or @find(@keys[slot])?.slot == slot }
   }
 
   var linked_to: u32 = 0
@@ -138,7 +160,7 @@ pub fn Slots.check(self) fails Damage {
 
 fn Slots.check_entry(self, slot: Slot) fails Damage {
   if level_of(@keys[slot]) == 0 { fail Damage { flaw: :bad_key, slot } }
-  if not @is_reachable(slot) { fail Damage { flaw: :unreachable, slot } }
+  _ = @place_of(slot)
 
   var at = slot
   for _ in 0..capacity { at = @next(at) else return }
@@ -149,8 +171,6 @@ fn Slots.check_entry(self, slot: Slot) fails Damage {
 fn Slots.is_displaced(self, slot: Slot) -> Bool {
   not @is_vacant(slot) and home_of(@keys[slot]) != slot
 }
-
-fn Slots.is_reachable(self, slot: Slot) -> Bool fails Damage { @find(@keys[slot])?.slot == slot }
 
 fn Slots.next(self, slot: Slot) -> Slot? fails Damage {
   link = @links[slot]

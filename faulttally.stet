@@ -12,7 +12,7 @@ must not panic
 
 import ./counters { once }
 import ./fault as faults { pack, unpack }
-import ./slots { Place, Slots }
+import ./slots { Place, Slots, capacity }
 import ./totals { Totals }
 
 pub type Damage = slots.Damage
@@ -64,6 +64,15 @@ export fn Tally.record(edit self, fault: Fault, phase: Phase, time: u32) -> Outc
   :replaced(held)
 }
 
+// Removes an entry, as after a repair, and returns what it had counted. Those occurrences go on
+// counting in its subsystem's total.
+export fn Tally.remove(edit self, fault: Fault, phase: Phase) -> Occurrences? fails Damage {
+  place = try @slots.find(pack(fault, phase))
+  occurrences = @slots.counters.get(place.slot)
+  _ = @fold(fault, place)
+  occurrences
+}
+
 // What a combination's entry has counted since it was made, or none if it has no entry now.
 export fn Tally.get(self, fault: Fault, phase: Phase) -> Occurrences? fails Damage {
   place = try @slots.find(pack(fault, phase))
@@ -72,6 +81,31 @@ export fn Tally.get(self, fault: Fault, phase: Phase) -> Occurrences? fails Dama
 
 // A subsystem's occurrences that no entry holds, or none if there haven't been any.
 export fn Tally.total(self, subsystem: Subsystem) -> Total? { @totals.get(subsystem) }
+
+// Calls `visit` with each entry, in no particular order. It follows no links, so it can read out a
+// damaged tally. If a key can't be read, it fails after visiting all the others.
+export fn Tally.each_entry(self, visit: fn(Entry)) fails Damage {
+  var unreadable: Slot? = none
+  for slot in 0..capacity {
+    if @slots.is_vacant(slot) { continue }
+    if @entry_in(slot) is some(entry) { visit(entry) } else { unreadable = slot }
+  }
+
+  if unreadable is some(slot) { fail Damage { flaw: :bad_key, slot } }
+}
+
+// The entries in a technician's order: the most serious first, and then the most recent. Unlike the
+// other methods, this uses the heap.
+pub fn Tally.entries(self) -> List<Entry> fails Damage {
+  var entries = List<Entry>()
+  @each_entry(entry => entries.push(entry))
+  entries.sort_by(entry => (-Int(entry.fault.severity), -Int(entry.occurrences.last)))
+  entries
+}
+
+// Fails unless the links form sound chains, along which every entry can be found. It isn't a
+// checksum, so it can't tell that a count or a time has been changed.
+export fn Tally.check(self) fails Damage { @slots.check() }
 
 // Minor faults take turns, so that the table stays current. Among worse ones the earlier stays,
 // since it often explains those that follow.

@@ -85,3 +85,48 @@ test "a serious fault outlasts every minor fault that there is" {
   folded = Subsystem.all.filter_map(subsystem => tally.total(subsystem))
   expect folded.sum(total => Int(total.occurrences.count)) == 8 * 256 * 8 - 31
 }
+
+test "a removed entry makes room, and its occurrences stay in the total" {
+  var tally = full_of(:critical)
+  expect tally.remove(pump(7, :critical), :idle) == once(107)
+  expect tally.remove(pump(7, :critical), :idle) is none
+  expect tally.total(:pump) == Total { occurrences: once(107), worst: :critical }
+  expect tally.record(boiler(:minor), :idle, 200) == :added
+}
+
+test "a saturated entry is still flagged once it's folded" {
+  var tally = Tally.new()
+  for time in 0..70_000 { _ = tally.record(boiler(:minor), :idle, u32(time)) }
+  saturated = Occurrences { count: 65_535, first: 0, last: 69_999 }
+  expect saturated.is_saturated()
+  expect tally.remove(boiler(:minor), :idle) == saturated
+  expect tally.total(:boiler)?.occurrences == saturated
+}
+
+test "entries are listed by severity, and then with the latest first" {
+  var tally = Tally.new()
+  expect tally.entries().is_empty()
+  for code, severity in [Severity.serious, :critical, :minor, :serious] {
+    _ = tally.record(pump(code, severity), :idle, u32(code))
+  }
+
+  expect tally.entries().map(entry => Int(entry.fault.code)) == [1, 3, 0, 2]
+}
+
+test "a tally with broken links fails its check, and can still be read out" {
+  var tally = full_of(:minor)
+  expect tally.check() succeeds
+  before = tally.entries()
+  tally.slots.links.fill(0xff)
+  expect tally.check() fails damage
+    and "{damage}" == "the fault tally is damaged: slot 0 links to a slot that doesn't exist"
+  expect tally.entries() == before
+}
+
+test "an unreadable key is reported, after the other entries" {
+  var tally = full_of(:minor), visits = 0
+  tally.slots.keys[4] = 1
+  expect tally.each_entry(_ => { visits += 1 }) fails Damage { flaw: :bad_key, slot: 4 }
+  expect visits == capacity - 1
+  expect tally.record(boiler(:minor), :idle, 0) fails Damage { flaw: :bad_key, slot: 4 }
+}

@@ -22,6 +22,10 @@ pub data Fault { subsystem: Subsystem, code: u8, severity: Severity }
 // counts from 1, which leaves 0 free to mark a vacant slot.
 pub fn pack(fault: Fault, phase: Phase) -> u16 {
   claim result != 0
+  claim every subsystem: Subsystem {
+    is_key_of(result, subsystem) == (subsystem == fault.subsystem)
+  }
+
   claim level_of(result) == Int(fault.severity) + 1
 
   // No two combinations share a key.
@@ -40,3 +44,7 @@ pub fn unpack(key: u16) -> (Fault, Phase)? {
 
 // A key's severity as a number, which is 0 for a vacant slot and 3 for a critical fault.
 pub fn level_of(key: u16) -> Int { Int(key >> 14) }
+
+pub spec fn is_key_of(key: u16, subsystem: Subsystem) -> Bool {
+  key != 0 and key / 2048 % 8 == Int(subsystem)
+}

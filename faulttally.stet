@@ -9,6 +9,7 @@
 pub module
 
 must not panic
+must terminate
 
 import ./counters { once }
 import ./fault as faults { pack, unpack }
@@ -41,9 +42,37 @@ export fn Tally.new() -> Tally { Tally { slots: Slots.new(), totals: Totals.new(
 
 // Counts one occurrence. The time can be in any unit, from a clock that doesn't start over.
 export fn Tally.record(edit self, fault: Fault, phase: Phase, time: u32) -> Outcome fails Damage {
+  // A serious entry stays, with its counts, unless the new fault is more serious still.
+  claim every slot, held in old @slots.keys {
+    if held != pack(fault, phase)
+        and unpack(held) is some((other, _))
+        and other.severity != :minor
+        and Int(other.severity) >= Int(fault.severity) {
+      @slots.has_entry(held, (old self).slots.counters.get(slot))
+    }
+  }
+
+  // An entry is evicted only if no slot is vacant, and no entry is less serious.
+  claim if succeeds and result is :replaced(evicted) {
+    every held in old @slots.keys {
+      unpack(held) is some((other, _)) and Int(other.severity) >= Int(evicted.fault.severity)
+    }
+  }
+
+  // This occurrence is counted once, under its own subsystem, and no earlier one is lost.
+  claim if succeeds and @is_exact() {
+    every subsystem: Subsystem {
+      @count_for(subsystem) == (old self).count_for(subsystem) + Int(subsystem == fault.subsystem)
+    }
+  }
+
+  claim @totals_only_grew(old self)
+  claim never allocates
+
   key = pack(fault, phase)
   if @slots.find(key) is some(place) {
     @slots.counters.add(place.slot, once(time))
+    proof slots.one_slot_changed(old @slots, @slots, place.slot)
     return :counted
   }
 
@@ -67,6 +96,20 @@ export fn Tally.record(edit self, fault: Fault, phase: Phase, time: u32) -> Outc
 // Removes an entry, as after a repair, and returns what it had counted. Those occurrences go on
 // counting in its subsystem's total.
 export fn Tally.remove(edit self, fault: Fault, phase: Phase) -> Occurrences? fails Damage {
+  // Every other entry stays, with its counts.
+  claim every slot, held in old @slots.keys {
+    (old self).slots.is_vacant(slot)
+      or held == pack(fault, phase)
+      or @slots.has_entry(held, (old self).slots.counters.get(slot))
+  }
+
+  claim if @is_exact() {
+    every subsystem: Subsystem { @count_for(subsystem) == (old self).count_for(subsystem) }
+  }
+
+  claim @totals_only_grew(old self)
+  claim never allocates
+
   place = try @slots.find(pack(fault, phase))
   occurrences = @slots.counters.get(place.slot)
   _ = @fold(fault, place)
@@ -124,4 +167,21 @@ fn Tally.fold(edit self, fault: Fault, place: Place) -> Slot fails Damage {
 fn Tally.entry_in(self, slot: Slot) -> Entry? {
   (fault, phase) = try unpack(@slots.keys[slot])
   Entry { fault, phase, occurrences: @slots.counters.get(slot) }
+}
+
+// All of a subsystem's occurrences, in its entries and in its total.
+spec fn Tally.count_for(self, subsystem: Subsystem) -> Int {
+  @slots.count_for(subsystem) + @totals.counters.counts[Int(subsystem)]
+}
+
+// Whether no counter has reached its maximum.
+spec fn Tally.is_exact(self) -> Bool {
+  (every slot in 0..capacity {
+    @slots.is_vacant(slot) or not @slots.counters.get(slot).is_saturated()
+  }) and every count in @totals.counters.counts { count < 65_535 }
+}
+
+// If this holds, a total that was at its maximum is still there.
+spec fn Tally.totals_only_grew(self, before: Tally) -> Bool {
+  every at, count in before.totals.counters.counts { @totals.counters.counts[at] >= count }
 }

@@ -6,7 +6,7 @@
 // out of bounds or into an endless loop.
 
 import ./counters { Counters, Occurrences }
-import ./fault { level_of }
+import ./fault { Subsystem, is_key_of, level_of }
 
 const slot_bits = 5
 
@@ -73,9 +73,20 @@ pub fn Slots.place_of(self, slot: Slot) -> Place fails Damage {
 // The slot that's least worth keeping: a vacant one if there is one, or else the least serious
 // entry. Between equals it's the one that has been quiet the longest, and then the lowest key.
 pub fn Slots.weakest(self) -> Slot {
+  claim every key in @keys { level_of(@keys[result]) <= level_of(key) }
+
   // Each slot's rank is one number that ends with the slot, so the scan needs no branches.
   var lowest = Int.max_value()
   for slot, key in @keys {
+    invariant lowest >= 0
+    invariant if slot == 0 {
+      lowest == Int.max_value()
+    } else {
+      lowest >> 53 == level_of(@keys[lowest % capacity])
+    }
+
+    invariant every seen in 0..slot { lowest >> 53 <= level_of(@keys[seen]) }
+
     rank =
       (level_of(key) << 53) + (Int(@counters.lasts[slot]) << 21) + (Int(key) << slot_bits) + slot
     lowest = min(lowest, rank)
@@ -88,11 +99,18 @@ pub fn Slots.weakest(self) -> Slot {
 pub fn Slots.insert(edit self, key: u16, occurrences: Occurrences, spare: Slot) {
   proved require @is_vacant(spare)
 
+  claim every subsystem: Subsystem {
+    @count_for(subsystem)
+      == (old self).count_for(subsystem)
+        + if is_key_of(key, subsystem) { Int(occurrences.count) } else { 0 }
+  }
+
   home = home_of(key)
   slot = if @is_vacant(home) { home } else { spare }
   @keys[slot] = key
   @counters.set(slot, occurrences)
   if slot != home { @link_after(home, slot) }
+  proof one_slot_changed(old self, self, slot)
 }
 
 // Removes the key that `find` found, and returns the slot that ends up vacant.
@@ -107,6 +125,11 @@ pub fn Slots.remove(edit self, place: Place) -> Slot fails Damage {
   // Every other entry stays in the table with its counts, even if a damaged link stops the work.
   claim @has_entries_of(old self, place.slot)
 
+  claim every subsystem: Subsystem {
+    @count_for(subsystem)
+      == (old self).count_for(subsystem) - (old self).share_of(place.slot, subsystem)
+  }
+
   // And a search still finds each of them.
   tested claim if (old self).check() succeeds and (old self).is_place(place) {
     succeeds and @check() succeeds
@@ -115,18 +138,22 @@ pub fn Slots.remove(edit self, place: Place) -> Slot fails Damage {
   if place.previous is some(previous) { @links[previous] = end_of_chain }
   var hole = place.slot
   @keys[hole] = vacant
+  proof one_slot_changed(old self, self, hole)
 
   var rest = @cut_after(hole)
   for _ in 0..capacity {
     invariant @is_vacant(hole)
     invariant @has_entries_of(old self, place.slot)
+    invariant every subsystem: Subsystem {
+      @count_for(subsystem)
+        == (old self).count_for(subsystem) - (old self).share_of(place.slot, subsystem)
+    }
 
     slot = rest else return hole
     rest = @cut_after(slot)
     home = home_of(@keys[slot])
     if home == hole {
-      @keys.swap(hole, slot)
-      @counters.set(hole, @counters.get(slot))
+      @move_entry(slot, hole)
       hole = slot
     } else {
       @link_after(home, slot)
@@ -184,6 +211,19 @@ fn Slots.link_after(edit self, home: Slot, slot: Slot) {
   @links[home] = u8(slot + 1)
 }
 
+fn Slots.move_entry(edit self, from: Slot, to: Slot) {
+  proved require @is_vacant(to)
+
+  claim every subsystem: Subsystem { @count_for(subsystem) == (old self).count_for(subsystem) }
+
+  @keys[to] = @keys[from]
+  @counters.set(to, @counters.get(from))
+  spec copied = self
+  @keys[from] = vacant
+  proof one_slot_changed(old self, copied, to)
+  proof one_slot_changed(copied, self, from)
+}
+
 // Ends a chain at this slot, and returns where the rest of it starts.
 fn Slots.cut_after(edit self, slot: Slot) -> Slot? fails Damage {
   rest = @next(slot)
@@ -206,5 +246,43 @@ pub spec fn Slots.has_entries_of(self, before: Slots, except: Int) -> Bool {
     slot == except
       or before.is_vacant(slot)
       or @has_entry(before.keys[slot], before.counters.get(slot))
+  }
+}
+
+// How many of a subsystem's occurrences are counted in entries.
+pub spec fn Slots.count_for(self, subsystem: Subsystem) -> Int {
+  sum_of_shares(@keys, @counters.counts, subsystem)
+}
+
+pub spec fn Slots.share_of(self, slot: Slot, subsystem: Subsystem) -> Int {
+  share(@keys, @counters.counts, slot, subsystem)
+}
+
+spec fn share(keys: [u16], counts: [u16], slot: Int, subsystem: Subsystem) -> Int {
+  if is_key_of(keys.get(slot) else 0, subsystem) { Int(counts.get(slot) else 0) } else { 0 }
+}
+
+spec fn sum_of_shares(keys: [u16], counts: [u16], subsystem: Subsystem) -> Int {
+  opaque
+  range_list(0, keys.size).sum(slot => share(keys, counts, slot, subsystem))
+}
+
+pub proof fn one_slot_changed(before: Slots, after: Slots, changed: Slot) {
+  require every slot in 0..capacity {
+    slot == changed
+      or (before.keys[slot] == after.keys[slot]
+        and before.counters.counts[slot] == after.counters.counts[slot])
+  }
+
+  claim every subsystem: Subsystem {
+    after.count_for(subsystem) - before.count_for(subsystem)
+      == after.share_of(changed, subsystem) - before.share_of(changed, subsystem)
+  } by {
+    sum_differs_at(
+      range_list(0, capacity),
+      changed,
+      slot => share(after.keys, after.counters.counts, slot, subsystem),
+      slot => share(before.keys, before.counters.counts, slot, subsystem),
+    )
   }
 }

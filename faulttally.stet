@@ -14,7 +14,7 @@ must terminate
 import ./counters { once }
 import ./fault as faults { pack, unpack }
 import ./slots { Place, Slots, capacity }
-import ./totals { Totals }
+import ./totals
 
 pub type Damage = slots.Damage
 pub type Fault = faults.Fault
@@ -35,10 +35,10 @@ pub type Outcome =
   | replaced(Entry)  // In a new entry, after this one was folded into its total to make room.
   | folded           // In its subsystem's total, since no entry could be evicted for it.
 
-// It takes 504 bytes, and holds no pointers.
-pub type Tally { slots: Slots, totals: Totals }
+// It takes 512 bytes, and holds no pointers.
+pub type Tally { slots: Slots }
 
-export fn Tally.new() -> Tally { Tally { slots: Slots.new(), totals: Totals.new() } }
+export fn Tally.new() -> Tally { Tally { slots: Slots.new() } }
 
 // Counts one occurrence. The time can be in any unit, from a clock that doesn't start over.
 export fn Tally.record(edit self, fault: Fault, phase: Phase, time: u32) -> Outcome fails Damage {
@@ -84,7 +84,7 @@ export fn Tally.record(edit self, fault: Fault, phase: Phase, time: u32) -> Outc
 
   held = @entry_in(weakest) else fail Damage { flaw: :bad_key, slot: weakest }
   if not may_evict(fault.severity, held.fault.severity) {
-    @totals.add(fault, once(time))
+    @slots.totals.add(fault, once(time))
     return :folded
   }
 
@@ -123,7 +123,7 @@ export fn Tally.get(self, fault: Fault, phase: Phase) -> Occurrences? fails Dama
 }
 
 // A subsystem's occurrences that no entry holds, or none if there haven't been any.
-export fn Tally.total(self, subsystem: Subsystem) -> Total? { @totals.get(subsystem) }
+export fn Tally.total(self, subsystem: Subsystem) -> Total? { @slots.totals.get(subsystem) }
 
 // Calls `visit` with each entry, in no particular order. It follows no links, so it can read out a
 // damaged tally. If a key can't be read, it fails after visiting all the others.
@@ -160,7 +160,7 @@ table may_evict(newcomer: Severity, held: Severity) -> Bool {
 
 // Moves an entry's occurrences to its subsystem's total, and returns the slot that this frees.
 fn Tally.fold(edit self, fault: Fault, place: Place) -> Slot fails Damage {
-  @totals.add(fault, @slots.counters.get(place.slot))
+  @slots.totals.add(fault, @slots.counters.get(place.slot))
   @slots.remove(place)
 }
 
@@ -171,17 +171,19 @@ fn Tally.entry_in(self, slot: Slot) -> Entry? {
 
 // All of a subsystem's occurrences, in its entries and in its total.
 spec fn Tally.count_for(self, subsystem: Subsystem) -> Int {
-  @slots.count_for(subsystem) + @totals.counters.counts[Int(subsystem)]
+  @slots.count_for(subsystem) + @slots.totals.counters.counts[Int(subsystem)]
 }
 
 // Whether no counter has reached its maximum.
 spec fn Tally.is_exact(self) -> Bool {
   (every slot in 0..capacity {
     @slots.is_vacant(slot) or not @slots.counters.get(slot).is_saturated()
-  }) and every count in @totals.counters.counts { count < 65_535 }
+  }) and every count in @slots.totals.counters.counts { count < 65_535 }
 }
 
 // If this holds, a total that was at its maximum is still there.
 spec fn Tally.totals_only_grew(self, before: Tally) -> Bool {
-  every at, count in before.totals.counters.counts { @totals.counters.counts[at] >= count }
+  every at, count in before.slots.totals.counters.counts {
+    @slots.totals.counters.counts[at] >= count
+  }
 }

@@ -7,6 +7,7 @@
 
 import ./counters { Counters, Occurrences }
 import ./fault { Subsystem, is_key_of, level_of }
+import ./totals { Totals }
 
 const slot_bits = 5
 
@@ -35,14 +36,28 @@ Damage is Shown {
   }
 }
 
-// A link is one more than the slot that it leads to, so that a table of zeros is an empty one.
-pub data Slots { counters: Counters<capacity>, keys: [u16; capacity], links: [u8; capacity] }
+pub data Slots {
+  counters: Counters<capacity>,
+  keys: [u16; capacity],
+
+  // A link is one more than the slot that it leads to, so that a table of zeros is an empty one.
+  links: [u8; capacity],
+
+  // What has overflowed the table. A large record is padded to a multiple of 64 bytes, so the
+  // totals have to be inside this one: beside it, they'd take a tally from 512 bytes to 576.
+  totals: Totals,
+}
 
 // Where a key is, and the slot that links to it. A key in its home slot always begins a chain.
 pub data Place { slot: Slot, previous: Slot? }
 
 pub fn Slots.new() -> Slots {
-  Slots { counters: Counters.new(), keys: [vacant; capacity], links: [end_of_chain; capacity] }
+  Slots {
+    counters: Counters.new(),
+    keys: [vacant; capacity],
+    links: [end_of_chain; capacity],
+    totals: Totals.new(),
+  }
 }
 
 // Fibonacci hashing, which scatters neighboring codes and phases.

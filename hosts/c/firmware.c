@@ -1,0 +1,73 @@
+// Uses the tally as firmware in C would, and checks what only the built library can show.
+#include "faulttally.h"
+#include <assert.h>
+#include <stdio.h>
+#include <string.h>
+
+_Static_assert(sizeof(faulttally_Tally) <= 512, "a tally has to fit in half a kilobyte");
+
+static faulttally_Tally tally;
+
+static const faulttally_Fault overheated = {
+    .subsystem = faulttally_Subsystem_boiler, .code = 1, .severity = faulttally_Severity_critical};
+
+static faulttally_Fault low_flow(int code) {
+  return (faulttally_Fault){.subsystem = faulttally_Subsystem_pump,
+                            .code = (uint8_t)code,
+                            .severity = faulttally_Severity_minor};
+}
+
+static void record(faulttally_Fault fault, uint32_t time) {
+  faulttally_OutcomeOrDamage outcome =
+      faulttally_Tally_record(&tally, &fault, faulttally_Phase_extraction, time);
+  assert(outcome.kind == faulttally_OutcomeOrDamage_ok);
+}
+
+static void add_count(void *sum, const faulttally_Entry *entry) {
+  *(int *)sum += entry->occurrences.count;
+}
+
+static void test_a_critical_fault_outlasts_a_flood(void) {
+  record(overheated, 7);
+  for (int i = 0; i < 1000; i++) record(low_flow(i % 100), 10 + (uint32_t)i);
+
+  faulttally_OccurrencesOrNoneOrDamage found =
+      faulttally_Tally_get(&tally, &overheated, faulttally_Phase_extraction);
+  assert(found.kind == faulttally_OccurrencesOrNoneOrDamage_ok && found.ok.is_some);
+  assert(found.ok.value.count == 1 && found.ok.value.first == 7);
+
+  faulttally_TotalOrNone total = faulttally_Tally_total(&tally, faulttally_Subsystem_pump);
+  assert(total.is_some);
+  int counted = total.value.occurrences.count;
+  faulttally_Tally_each_entry(&tally, add_count, &counted);
+  assert(counted == 1001);
+}
+
+// Every call has to return, and none may fail on a tally that has passed its check.
+static void test_every_flipped_bit(void) {
+  int noticed = 0;
+  for (size_t bit = 0; bit < 8 * sizeof tally; bit++) {
+    faulttally_Tally damaged;
+    memcpy(&damaged, &tally, sizeof tally);
+    ((unsigned char *)&damaged)[bit / 8] ^= 1 << (bit % 8);
+    bool is_sound = faulttally_Tally_check(&damaged).kind == faulttally_NothingOrDamage_ok;
+    noticed += !is_sound;
+
+    for (int code = 0; code < 100; code++) {
+      faulttally_Fault fault = low_flow(code);
+      faulttally_OutcomeOrDamage outcome =
+          faulttally_Tally_record(&damaged, &fault, faulttally_Phase_extraction, 2000);
+      assert(!is_sound || outcome.kind == faulttally_OutcomeOrDamage_ok);
+    }
+  }
+
+  assert(noticed >= 8 * faulttally_capacity);  // The links alone have this many bits.
+}
+
+int main(void) {
+  faulttally_Tally_new(&tally);
+  test_a_critical_fault_outlasts_a_flood();
+  assert(faulttally_Tally_check(&tally).kind == faulttally_NothingOrDamage_ok);
+  test_every_flipped_bit();
+  printf("a tally takes %zu bytes\n", sizeof tally);
+}

@@ -13,8 +13,11 @@ must terminate
 
 import ./counters { once }
 import ./fault as faults { pack, unpack }
-import ./slots { Place, Slots, capacity }
+import ./slots { Place, Slots }
 import ./totals
+
+// How many entries a tally holds.
+pub const capacity = slots.capacity
 
 pub type Damage = slots.Damage
 pub type Fault = faults.Fault

@@ -1,5 +1,3 @@
-import ./slots { capacity }
-
 fn pump(code: Int, severity: Severity) -> Fault {
   Fault { subsystem: :pump, code: u8(code), severity }
 }

@@ -63,8 +63,8 @@ export fn Tally.record(edit self, fault: Fault, phase: Phase, time: u32) -> Outc
   }
 
   // This occurrence is counted once, under its own subsystem, and no earlier one is lost.
-  claim if succeeds and @is_exact() {
-    every subsystem: Subsystem {
+  claim every subsystem: Subsystem {
+    if succeeds and @is_exact(subsystem) {
       @count_for(subsystem) == (old self).count_for(subsystem) + Int(subsystem == fault.subsystem)
     }
   }
@@ -106,8 +106,9 @@ export fn Tally.remove(edit self, fault: Fault, phase: Phase) -> Occurrences? fa
       or @slots.has_entry(held, (old self).slots.counters.get(slot))
   }
 
-  claim if @is_exact() {
-    every subsystem: Subsystem { @count_for(subsystem) == (old self).count_for(subsystem) }
+  // No occurrence is lost.
+  claim every subsystem: Subsystem {
+    if @is_exact(subsystem) { @count_for(subsystem) == (old self).count_for(subsystem) }
   }
 
   claim @totals_only_grew(old self)
@@ -177,11 +178,10 @@ spec fn Tally.count_for(self, subsystem: Subsystem) -> Int {
   @slots.count_for(subsystem) + @slots.totals.counters.counts[Int(subsystem)]
 }
 
-// Whether no counter has reached its maximum.
-spec fn Tally.is_exact(self) -> Bool {
-  (every slot in 0..capacity {
-    @slots.is_vacant(slot) or not @slots.counters.get(slot).is_saturated()
-  }) and every count in @slots.totals.counters.counts { count < 65_535 }
+// Whether none of a subsystem's counters has reached its maximum.
+spec fn Tally.is_exact(self, subsystem: Subsystem) -> Bool {
+  @slots.totals.counters.counts[Int(subsystem)] < 65_535
+    and every slot in 0..capacity { @slots.share_of(slot, subsystem) < 65_535 }
 }
 
 // If this holds, a total that was at its maximum is still there.

@@ -93,14 +93,14 @@ pub fn Slots.weakest(self) -> Slot {
   // Each slot's rank is one number that ends with the slot, so the scan needs no branches.
   var lowest = Int.max_value()
   for slot, key in @keys {
-    invariant lowest >= 0
+    // The top of the lowest rank is the least severity so far, and its bottom is a slot that has
+    // it.
+    invariant every seen in 0..slot { lowest >> 53 <= level_of(@keys[seen]) }
     invariant if slot == 0 {
       lowest == Int.max_value()
     } else {
       lowest >> 53 == level_of(@keys[lowest % capacity])
     }
-
-    invariant every seen in 0..slot { lowest >> 53 <= level_of(@keys[seen]) }
 
     rank =
       (level_of(key) << 53) + (Int(@counters.lasts[slot]) << 21) + (Int(key) << slot_bits) + slot
@@ -145,7 +145,7 @@ pub fn Slots.remove(edit self, place: Place) -> Slot fails Damage {
       == (old self).count_for(subsystem) - (old self).share_of(place.slot, subsystem)
   }
 
-  // And a search still finds each of them.
+  // A sound table stays sound, so a search still finds every other entry.
   tested claim if (old self).check() succeeds and (old self).is_place(place) {
     succeeds and @check() succeeds
   }
@@ -159,10 +159,6 @@ pub fn Slots.remove(edit self, place: Place) -> Slot fails Damage {
   for _ in 0..capacity {
     invariant @is_vacant(hole)
     invariant @has_entries_of(old self, place.slot)
-    invariant every subsystem: Subsystem {
-      @count_for(subsystem)
-        == (old self).count_for(subsystem) - (old self).share_of(place.slot, subsystem)
-    }
 
     slot = rest else return hole
     rest = @cut_after(slot)
@@ -282,6 +278,7 @@ spec fn sum_of_shares(keys: [u16], counts: [u16], subsystem: Subsystem) -> Int {
   range_list(0, keys.size).sum(slot => share(keys, counts, slot, subsystem))
 }
 
+// A write to one slot changes a subsystem's count by just that slot's share.
 pub proof fn one_slot_changed(before: Slots, after: Slots, changed: Slot) {
   require every slot in 0..capacity {
     slot == changed

@@ -14,3 +14,11 @@
 4. A counter at its maximum stays there, and is flagged.
 5. The whole tally fits in half a kilobyte, and needs no heap.
 6. A broken link is reported by the check, and never crashes or hangs the machine.
+
+## Other rules
+- A fault's severity is part of its identity, so one code that's reported at two severities gets two entries.
+- A combination that comes back after it was folded or removed starts a new entry at 1. Its earlier occurrences stay in the total.
+- First and last are the lowest and highest times that were given, in whatever order they came. They're still updated once the count is saturated.
+- Between entries of the same severity and last time, the one with the lowest subsystem, then code, then phase is evicted.
+- Nothing clears a total, apart from starting a new tally.
+- A `record` that fails with Damage hasn't counted its occurrence, and may have left an eviction half made, with no earlier count lost. Read the tally out with `each_entry` and `total`, and start a new one.

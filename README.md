@@ -1,3 +1,61 @@
 # Pocket Fault Tally
 
 A coalesced hash table in a few hundred bytes that tallies an espresso machine's faults, and protects the serious ones when space runs out.
+
+A `Tally` is 512 bytes, with no pointers and no heap. It has 32 entries, each for one combination of fault and brewing phase, and a total for each of 8 subsystems. Entries and totals all have a count, and the times of their first and last occurrences.
+
+## Using it
+Add this folder to your program with `stet add DIR pocket/faulttally`.
+
+```stet
+import pocket/faulttally { Fault, Tally }
+
+const stalled = Fault { subsystem: :pump, code: 2, severity: :serious }
+
+fn main() {
+  var tally = Tally.new()
+  _ = tally.record(stalled, :extraction, 1200)  // The time is a u32, in any unit.
+  _ = tally.record(stalled, :extraction, 1950)
+
+  if tally.get(stalled, :extraction) is some(seen) {
+    or_more = if seen.is_saturated() { " or more" } else { "" }
+    Console.print("{seen.count}{or_more} stalls, from {seen.first} to {seen.last}")
+  }
+}
+```
+
+That prints `2 stalls, from 1200 to 1950`. For a whole technician's report, build the demo with `stet build demo/main.stet -o tmp/demo`, and run `tmp/demo`.
+
+| Call | What it does |
+|-|-|
+| `record(fault, phase, time)` | Counts one occurrence, and says where: `counted`, `added`, `replaced(entry)` or `folded`. |
+| `get(fault, phase)` | Returns an entry's count and its first and last times. |
+| `total(subsystem)` | Returns the same for all that was folded, with its worst severity. |
+| `remove(fault, phase)` | Folds an entry into its total, as after a repair. |
+| `each_entry(visit)` | Visits every entry, even if the links are broken. |
+| `entries()` | Lists the entries, the most serious first. It uses the heap, and is only for Stet. |
+| `check()` | Checks every link, and fails with the flaw and its slot. It can't tell that a count or a time was changed. |
+
+A fault is `minor`, `serious` or `critical`. When the table is full, the least serious entry is folded into its subsystem's total, and between equals, the one that has been quiet longest. A minor entry gives way to any new fault, a serious one only to a critical fault, and a critical one never does. If no entry gives way, the new fault goes into the total itself.
+
+A count stops at 65,535, where `is_saturated()` flags it. A call fails, with `Damage`, only if something else has written over the tally's memory.
+
+**From C,** build with `stet release faulttally.stet --lib c --freestanding -o dist/c`. hosts/c/firmware.c shows the calls, and test/hosts.sh how to link. On x86-64 the library has about 12 KB of code, and its own frames take under 500 bytes of stack. Stet can't yet build for a microcontroller, or any 32-bit processor.
+
+**Speed.** On a full table and an x86-64 server, bench/main.stet records a repeat in about 12 ns, a fault that's folded in 35 ns, and one that evicts in 75 ns.
+
+## What's proved
+These hold whatever is in the tally's memory.
+- A serious or critical entry keeps its counts when another fault is recorded, unless that fault is more serious still. An entry is reported as evicted only if the table was full, and had none less serious.
+- Removing an entry leaves every other in the table, with its counts.
+- A `record` that succeeds adds exactly one to its subsystem's entries and total taken together, and changes no other subsystem's sum. `remove` changes no sum. This covers each subsystem that has no saturated counter.
+- A total never goes down. Adding to a counter stops at 65,535, and exactly that count is flagged.
+- If `check` passes, a search finds every entry.
+- No call panics or loops forever, and `record` and `remove` never allocate. A call from C does stop if it's given a subsystem, severity or phase that doesn't exist.
+
+## What's only tested
+- **Removing or adding an entry never makes another unreachable,** so calls on an undamaged tally never fail. The tests make every removal from all 3,125 ways that five keys can collide in five slots, and from chains of 32, and turn crowded tables over at random.
+- That an occurrence goes to the right entry, the first and last times, which of several equals is evicted, and what `get`, `total` and `entries` return. These are compared with a plain version, in tests/model.tests.
+- That a saturated entry stays saturated as it's recorded again and folded.
+- That `check` notices any change to one link.
+- The size, which the C host asserts.

@@ -7,6 +7,7 @@
 
 import ./counters { Counters, Occurrences }
 import ./fault { Subsystem, is_key_of, level_of }
+import ./proofs/chains { are_chains, distance_of, leads_to, next_of }
 import ./totals { Totals }
 
 const slot_bits = 5
@@ -52,6 +53,9 @@ pub data Slots {
 pub data Place { slot: Slot, previous: Slot? }
 
 pub fn Slots.new() -> Slots {
+  claim result.is_sound()
+
+  proof chains.has_no_links([end_of_chain; capacity])
   Slots {
     counters: Counters.new(),
     keys: [vacant; capacity],
@@ -66,10 +70,40 @@ pub fn home_of(key: u16) -> Slot { Int((u32(key) *% 0x9e37_79b1) >> (32 - slot_b
 pub fn Slots.is_vacant(self, slot: Slot) -> Bool { @keys[slot] == vacant }
 
 pub fn Slots.find(self, key: u16) -> Place? fails Damage {
-  claim if succeeds and result is some(place) { @keys[place.slot] == key }
+  claim if succeeds and result is some(place) { @keys[place.slot] == key and @is_place(place) }
 
+  // Along proper chains, it looks at just the slots that the key's home leads to.
+  claim if are_chains(@links) {
+    succeeds
+      and if result is some(place) {
+        leads_to(@links, home_of(key), place.slot)
+      } else {
+        every slot in 0..capacity {
+          @keys[slot] != key or not leads_to(@links, home_of(key), slot)
+        }
+      }
+  }
+
+  proof if are_chains(@links) { chains.step_from(@links, home_of(key)) }
   var place = Place { slot: home_of(key), previous: none }
-  for _ in 0..capacity {
+  for step in 0..capacity {
+    invariant if place.previous is some(previous) {
+      next_of(@links, previous) == place.slot
+    } else {
+      place.slot == home_of(key)
+    }
+
+    invariant if are_chains(@links) {
+      leads_to(@links, home_of(key), place.slot)
+        and distance_of(@links, place.slot) + step < capacity
+        and every slot in 0..capacity {
+          if @keys[slot] == key and leads_to(@links, home_of(key), slot) {
+            leads_to(@links, place.slot, slot)
+          }
+        }
+    }
+
+    proof if are_chains(@links) { chains.step_from(@links, place.slot) }
     if @keys[place.slot] == key { return place }
     place = Place { slot: try @next(place.slot), previous: place.slot }
   }
@@ -79,7 +113,8 @@ pub fn Slots.find(self, key: u16) -> Place? fails Damage {
 
 // The place of the key that's in a slot.
 pub fn Slots.place_of(self, slot: Slot) -> Place fails Damage {
-  claim if succeeds { result.slot == slot }
+  claim if succeeds { result.slot == slot and @is_place(result) }
+  claim if @is_sound() and not @is_vacant(slot) { succeeds }
 
   if @find(@keys[slot]) is some(place) and place.slot == slot { return place }
   fail Damage { flaw: :unreachable, slot }
@@ -120,6 +155,8 @@ pub fn Slots.insert(edit self, key: u16, occurrences: Occurrences, spare: Slot) 
         + if is_key_of(key, subsystem) { Int(occurrences.count) } else { 0 }
   }
 
+  claim if (old self).is_sound() and level_of(key) > 0 and not (old @keys).has(key) { @is_sound() }
+
   home = home_of(key)
   slot = if @is_vacant(home) { home } else { spare }
   @keys[slot] = key
@@ -146,7 +183,9 @@ pub fn Slots.remove(edit self, place: Place) -> Slot fails Damage {
   }
 
   // A sound table stays sound, so a search still finds every other entry.
-  tested claim if (old self).check() succeeds and (old self).is_place(place) {
+  tested claim if (old self).check() succeeds
+      and not (old self).is_vacant(place.slot)
+      and (old self).is_place(place) {
     succeeds and @check() succeeds
   }
 
@@ -218,8 +257,19 @@ fn Slots.next(self, slot: Slot) -> Slot? fails Damage {
 }
 
 fn Slots.link_after(edit self, home: Slot, slot: Slot) {
+  claim if are_chains(old @links) and (old self).is_alone(slot) and home != slot {
+    are_chains(@links) and leads_to(@links, home, slot) and every from in 0..capacity {
+      every to in 0..capacity {
+        from == slot or to == slot or leads_to(@links, from, to) == leads_to(old @links, from, to)
+      }
+    }
+  }
+
   @links[slot] = @links[home]
   @links[home] = u8(slot + 1)
+  proof if are_chains(old @links) and (old self).is_alone(slot) and home != slot {
+    chains.was_linked(old @links, @links, home, slot)
+  }
 }
 
 fn Slots.move_entry(edit self, from: Slot, to: Slot) {
@@ -242,9 +292,41 @@ fn Slots.cut_after(edit self, slot: Slot) -> Slot? fails Damage {
   rest
 }
 
-// Whether this is where `find` says that one of the table's keys is.
+// Whether the table is well formed, and every key's home leads to it.
+pub spec fn Slots.is_sound(self) -> Bool {
+  @is_well_formed() and every slot in 0..capacity { @is_vacant(slot) or @is_reachable(slot) }
+}
+
+// Whether the links form chains of entries, in which only the first may be in its home, and each
+// entry has a key of its own, with a severity.
+spec fn Slots.is_well_formed(self) -> Bool {
+  are_chains(@links)
+    and (every slot in 0..capacity {
+      next = next_of(@links, slot)
+      next < 0 or (next < capacity and not @is_vacant(slot) and @is_displaced(next))
+    })
+    and (every slot in 0..capacity { @is_vacant(slot) or level_of(@keys[slot]) > 0 })
+    and every a in 0..capacity {
+      every b in 0..capacity { a == b or @is_vacant(a) or @keys[a] != @keys[b] }
+    }
+}
+
+spec fn Slots.is_reachable(self, slot: Slot) -> Bool {
+  leads_to(@links, home_of(@keys[slot]), slot)
+}
+
+// Whether a slot has no link, and none leads to it.
+spec fn Slots.is_alone(self, slot: Slot) -> Bool {
+  next_of(@links, slot) < 0 and every other in 0..capacity { next_of(@links, other) != slot }
+}
+
+// Whether a place's previous slot links to it, or else it has none and is its key's home.
 spec fn Slots.is_place(self, place: Place) -> Bool {
-  not @is_vacant(place.slot) and @find(@keys[place.slot]) returns found and found == place
+  if place.previous is some(previous) {
+    next_of(@links, previous) == place.slot
+  } else {
+    home_of(@keys[place.slot]) == place.slot
+  }
 }
 
 pub spec fn Slots.has_entry(self, key: u16, occurrences: Occurrences) -> Bool {

@@ -5,9 +5,11 @@
 // Every field is a plain number, and no function trusts a link, so damaged memory can't send one
 // out of bounds or into an endless loop.
 
+part proofs/removal
+
 import ./counters { Counters, Occurrences }
 import ./fault { Subsystem, is_key_of, level_of }
-import ./proofs/chains { are_chains, distance_of, leads_to, next_of }
+import ./proofs/chains { are_chains, distance_of, end_of, leads_to, next_of }
 import ./totals { Totals }
 
 const slot_bits = 5
@@ -183,30 +185,60 @@ pub fn Slots.remove(edit self, place: Place) -> Slot fails Damage {
   }
 
   // A sound table stays sound, so a search still finds every other entry.
+  claim if (old self).is_sound()
+      and not (old self).is_vacant(place.slot)
+      and (old self).is_place(place) {
+    succeeds and @is_sound()
+  }
+
+  // No key is added, and the removed one is gone.
+  claim every slot in 0..capacity {
+    @is_vacant(slot)
+      or any was in 0..capacity { was != place.slot and old @keys[was] == @keys[slot] }
+  }
+
   tested claim if (old self).check() succeeds
       and not (old self).is_vacant(place.slot)
       and (old self).is_place(place) {
     succeeds and @check() succeeds
   }
 
+  spec was_sound = @is_sound() and not @is_vacant(place.slot) and @is_place(place)
+
   if place.previous is some(previous) { @links[previous] = end_of_chain }
+  spec parted = self
   var hole = place.slot
   @keys[hole] = vacant
   proof one_slot_changed(old self, self, hole)
 
   var rest = @cut_after(hole)
-  for _ in 0..capacity {
+  proof if was_sound { began_removal(old self, parted, self, place, rest) }
+  for step in 0..capacity {
+    invariant if was_sound {
+      @is_mending(hole, rest)
+        and if rest is some(first) {
+          distance_of(@links, first) + step < capacity - 1
+        } else {
+          step < capacity
+        }
+    }
+
     invariant @is_vacant(hole)
     invariant @has_entries_of(old self, place.slot)
 
     slot = rest else return hole
+    spec uncut = self
     rest = @cut_after(slot)
+    proof if was_sound { took_first(uncut, self, hole, slot, rest) }
+    spec cut = self
     home = home_of(@keys[slot])
     if home == hole {
       @move_entry(slot, hole)
+      proof if was_sound { moved_home(cut, self, hole, slot, rest) }
       hole = slot
     } else {
       @link_after(home, slot)
+      proof if was_sound { relinked(cut, self, hole, slot, rest) }
     }
   }
 

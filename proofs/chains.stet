@@ -155,10 +155,18 @@ pub proof fn was_linked(before: [u8], after: [u8], at: Int, lone: Int) {
     }
   }
 
-  prove every slot in 0..before.size { slot == lone or end_of(before, slot) != lone } by {
-    is_reached_by_a_link(before, slot, lone)
+  // The other chains don't change.
+  claim every slot in 0..before.size {
+    if slot == lone or end_of(before, slot) == end_of(before, at) {
+      end_of(after, slot) == end_of(after, at)
+    } else {
+      end_of(after, slot) == end_of(before, slot)
+        and end_of(after, slot) != end_of(after, at)
+        and distance_of(after, slot) == distance_of(before, slot)
+    }
   }
 
+  begins_a_chain(before, lone)
   is_described(
     after,
     slot => if end_of(before, slot) == at {
@@ -174,6 +182,19 @@ pub proof fn was_linked(before: [u8], after: [u8], at: Int, lone: Int) {
       distance_of(before, slot) + Int(leads_to(before, slot, at))
     },
   )
+}
+
+// If no link goes to a slot, no other slot leads to it.
+pub proof fn begins_a_chain(links: [u8], first: Int) {
+  require are_chains(links), 0 <= first < links.size
+  require every slot in 0..links.size { next_of(links, slot) != first }
+
+  claim every slot in 0..links.size { slot == first or not leads_to(links, slot, first) } by {
+    is_reached_by_a_link(links, slot, first)
+  }
+
+  claim next_of(links, first) >= 0
+    or every slot in 0..links.size { slot == first or end_of(links, slot) != first }
 }
 
 // A slot that another leads to has a link to it.
@@ -205,4 +226,27 @@ pub proof fn step_from(links: [u8], slot: Int) {
   }
 
   is_near_its_end(links, other => end_of(links, other), other => distance_of(links, other), slot)
+}
+
+// Cutting a chain after a slot parts the slots up to it from those beyond it.
+pub proof fn was_cut(before: [u8], after: [u8], at: Int) {
+  require are_chains(before), 0 <= at < before.size, after == before.with_item_at(at, 0)
+
+  claim are_chains(after)
+  claim every slot in 0..before.size {
+    if leads_to(before, slot, at) {
+      end_of(after, slot) == at
+        and distance_of(after, slot) == distance_of(before, slot) - distance_of(before, at)
+    } else {
+      end_of(after, slot) == end_of(before, slot)
+        and distance_of(after, slot) == distance_of(before, slot)
+    }
+  }
+
+  is_described(
+    after,
+    slot => if leads_to(before, slot, at) { at } else { end_of(before, slot) },
+    slot => distance_of(before, slot)
+      - if leads_to(before, slot, at) { distance_of(before, at) } else { 0 },
+  )
 }

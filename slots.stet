@@ -9,7 +9,7 @@ part proofs/removal
 
 import ./counters { Counters, Occurrences }
 import ./fault { Subsystem, is_key_of, level_of }
-import ./proofs/chains { are_chains, distance_of, end_of, leads_to, next_of }
+import ./proofs/chains { are_chains, distance_of, end_of, leads_to, next_of, walk }
 import ./totals { Totals }
 
 const slot_bits = 5
@@ -197,12 +197,6 @@ pub fn Slots.remove(edit self, place: Place) -> Slot fails Damage {
       or any was in 0..capacity { was != place.slot and old @keys[was] == @keys[slot] }
   }
 
-  tested claim if (old self).check() succeeds
-      and not (old self).is_vacant(place.slot)
-      and (old self).is_place(place) {
-    succeeds and @check() succeeds
-  }
-
   spec was_sound = @is_sound() and not @is_vacant(place.slot) and @is_place(place)
 
   if place.previous is some(previous) { @links[previous] = end_of_chain }
@@ -251,8 +245,21 @@ pub fn Slots.check(self) fails Damage {
     every slot in 0..capacity { @is_vacant(slot) or @find(@keys[slot])?.slot == slot }
   }
 
+  claim succeeds == @is_sound()
+
   var linked_to: u32 = 0
   for slot in 0..capacity {
+    invariant every target in 0..capacity {
+      has_bit(linked_to, target) == any seen in 0..slot { next_of(@links, seen) == target }
+    }
+
+    invariant every seen in 0..slot { @has_proper_link(seen) }
+    invariant every a in 0..slot {
+      every b in 0..slot {
+        a == b or next_of(@links, a) < 0 or next_of(@links, a) != next_of(@links, b)
+      }
+    }
+
     next = @next(slot) else continue
     bit = u32(1) << next
     if @is_vacant(slot) or not @is_displaced(next) or (linked_to & bit) != 0 {
@@ -263,16 +270,31 @@ pub fn Slots.check(self) fails Damage {
   }
 
   for slot in 0..capacity {
+    invariant every seen in 0..slot { @is_vacant(seen) or @passes_check(seen) }
+
     if not @is_vacant(slot) { @check_entry(slot) }
   }
+
+  proof chains.all_end(@links)
 }
 
 fn Slots.check_entry(self, slot: Slot) fails Damage {
+  claim if succeeds { @passes_check(slot) }
+  claim if @is_sound() and not @is_vacant(slot) { succeeds }
+
   if level_of(@keys[slot]) == 0 { fail Damage { flaw: :bad_key, slot } }
   _ = @place_of(slot)
 
   var at = slot
-  for _ in 0..capacity { at = @next(at) else return }
+  proof if are_chains(@links) { chains.step_from(@links, slot) }
+  for step in 0..capacity {
+    invariant walk(@links, at, capacity - step) == walk(@links, slot, capacity)
+    invariant if are_chains(@links) { distance_of(@links, at) + step < capacity }
+
+    proof if are_chains(@links) { chains.step_from(@links, at) }
+    at = @next(at) else return
+  }
+
   fail Damage { flaw: :endless_chain, slot }
 }
 
@@ -333,15 +355,26 @@ pub spec fn Slots.is_sound(self) -> Bool {
 // entry has a key of its own, with a severity.
 spec fn Slots.is_well_formed(self) -> Bool {
   are_chains(@links)
-    and (every slot in 0..capacity {
-      next = next_of(@links, slot)
-      next < 0 or (next < capacity and not @is_vacant(slot) and @is_displaced(next))
-    })
+    and (every slot in 0..capacity { @has_proper_link(slot) })
     and (every slot in 0..capacity { @is_vacant(slot) or level_of(@keys[slot]) > 0 })
     and every a in 0..capacity {
       every b in 0..capacity { a == b or @is_vacant(a) or @keys[a] != @keys[b] }
     }
 }
+
+spec fn Slots.has_proper_link(self, slot: Slot) -> Bool {
+  next = next_of(@links, slot)
+  next < 0 or (next < capacity and not @is_vacant(slot) and @is_displaced(next))
+}
+
+// Whether an entry has a severity, a search finds it, and its chain ends.
+spec fn Slots.passes_check(self, slot: Slot) -> Bool {
+  level_of(@keys[slot]) > 0
+    and (@find(@keys[slot]) returns some(place) and place.slot == slot)
+    and next_of(@links, walk(@links, slot, capacity)) < 0
+}
+
+spec fn has_bit(mask: u32, slot: Slot) -> Bool { (mask & (u32(1) << slot)) != 0 }
 
 spec fn Slots.is_reachable(self, slot: Slot) -> Bool {
   leads_to(@links, home_of(@keys[slot]), slot)

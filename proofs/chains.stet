@@ -9,6 +9,8 @@ pub spec fn next_of(links: [u8], slot: Int) -> Int { Int(links.get(slot) else 0)
 
 // Where a walk from `slot` stops, if it follows at most `limit` links.
 pub spec fn walk(links: [u8], slot: Int, limit: Int) -> Int {
+  claim if 0 <= slot < links.size and never_meet(links) { 0 <= result < links.size }
+
   if limit <= 0 or next_of(links, slot) < 0 { return slot }
   walk(links, next_of(links, slot), limit - 1)
 }
@@ -128,6 +130,67 @@ proof fn counts_fewer(items: [Int], at: Int, loose: fn(Int) -> Bool, strict: fn(
   require every item in items { loose(item) or not strict(item) }
 
   claim items.count(strict) < items.count(loose)
+}
+
+// Links form chains if no two go to the same slot, and every walk gets to an end.
+pub proof fn all_end(links: [u8]) {
+  require never_meet(links)
+  require every slot in 0..links.size { next_of(links, walk(links, slot, links.size)) < 0 }
+
+  claim are_chains(links)
+
+  prove every slot in 0..links.size {
+    next = next_of(links, slot)
+    next < 0
+      or (end_of(links, slot) == end_of(links, next)
+        and distance_of(links, slot) == distance_of(links, next) + 1)
+  } by {
+    stays_at_the_end(links, next_of(links, slot), links.size - 1)
+  }
+
+  prove every a in 0..links.size {
+    every b in 0..links.size {
+      a == b
+        or end_of(links, a) != end_of(links, b)
+        or distance_of(links, a) != distance_of(links, b)
+    }
+  } by {
+    walks_stay_apart(links, a, b, links.size)
+  }
+}
+
+// Whether each link goes to a slot of the table, and no two go to the same one.
+pub spec fn never_meet(links: [u8]) -> Bool {
+  every a in 0..links.size {
+    next_of(links, a) < links.size and every b in 0..links.size {
+      a == b or next_of(links, a) < 0 or next_of(links, a) != next_of(links, b)
+    }
+  }
+}
+
+proof fn stays_at_the_end(links: [u8], slot: Int, limit: Int) {
+  require limit >= 0
+  decreases limit
+
+  claim if next_of(links, walk(links, slot, limit)) < 0 {
+    walk(links, slot, limit + 1) == walk(links, slot, limit)
+      and steps(links, slot, limit + 1) == steps(links, slot, limit)
+  }
+
+  if limit > 0 { stays_at_the_end(links, next_of(links, slot), limit - 1) }
+}
+
+proof fn walks_stay_apart(links: [u8], a: Int, b: Int, limit: Int) {
+  require never_meet(links), 0 <= a < links.size, 0 <= b < links.size
+  decreases limit
+
+  claim a == b
+    or walk(links, a, limit) != walk(links, b, limit)
+    or steps(links, a, limit) != steps(links, b, limit)
+
+  if limit > 0 and next_of(links, a) >= 0 and next_of(links, b) >= 0 {
+    walks_stay_apart(links, next_of(links, a), next_of(links, b), limit - 1)
+  }
 }
 
 pub proof fn has_no_links(links: [u8]) {

@@ -12,7 +12,22 @@ export fn Occurrences.is_saturated(self) -> Bool {
   @count == max_count
 }
 
-pub fn once(time: u32) -> Occurrences { Occurrences { count: 1, first: time, last: time } }
+pub fn once(time: u32) -> Occurrences {
+  claim result.count == 1 and result.first == time and result.last == time
+
+  Occurrences { count: 1, first: time, last: time }
+}
+
+// Whether `sum` is the earlier occurrences, if there were any, taken together with `more`.
+pub spec fn is_sum(sum: Occurrences, earlier: Occurrences?, more: Occurrences) -> Bool {
+  if earlier is some(before) and before.count > 0 {
+    sum.count == min(before.count + more.count, 65_535)
+      and sum.first == min(before.first, more.first)
+      and sum.last == max(before.last, more.last)
+  } else {
+    sum == more
+  }
+}
 
 // Each field has an array of its own, since padding would take a counter from 10 bytes to 12.
 pub data Counters<n> { firsts: [u32; n], lasts: [u32; n], counts: [u16; n] }
@@ -42,6 +57,7 @@ pub fn Counters.add<n>(edit self, at: Size, more: Occurrences) {
   spec before = (old self).get(at)
 
   claim @get(at).count == min(before.count + more.count, 65_535)
+  claim is_sum(@get(at), before, more)
   claim if before.is_saturated() or more.is_saturated() { @get(at).is_saturated() }
   claim every other in 0..n { other == at or @get(other) == (old self).get(other) }
 

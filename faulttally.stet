@@ -11,7 +11,7 @@ pub module
 must not panic
 must terminate
 
-import ./counters { once }
+import ./counters { is_sum, once }
 import ./fault as faults { pack, unpack }
 import ./slots { Place, Slots }
 import ./totals
@@ -40,11 +40,60 @@ pub type Outcome =
 
 // It takes 512 bytes, and holds no pointers.
 pub type Tally { slots: Slots }
+  // A tally that passes its check goes on passing it.
+  claim every pub method {
+    if (old self).check() succeeds { @check() succeeds }
+  }
 
-export fn Tally.new() -> Tally { Tally { slots: Slots.new() } }
+export fn Tally.new() -> Tally {
+  claim result.check() succeeds
+  claim every fault: Fault {
+    every phase: Phase { result.get(fault, phase) is none }
+  }
+
+  Tally { slots: Slots.new() }
+}
 
 // Counts one occurrence. The time can be in any unit, from a clock that doesn't start over.
 export fn Tally.record(edit self, fault: Fault, phase: Phase, time: u32) -> Outcome fails Damage {
+  spec was_sound = (old self).check() succeeds
+
+  claim if was_sound { succeeds }
+
+  // The occurrence is added to its own entry, or starts one, unless it's folded.
+  claim if was_sound and succeeds {
+    before = (old self).get(fault, phase)
+    (result is :counted) == (before is not none)
+      and if result is :folded {
+        @get(fault, phase) is none
+      } else {
+        @get(fault, phase) is some(after) and is_sum(after, before, once(time))
+      }
+  }
+
+  // Every other entry is found as it was, apart from one that's reported as evicted.
+  claim if was_sound and succeeds {
+    every other: Fault, other_phase: Phase {
+      before = (old self).get(other, other_phase)
+      if result is :replaced(evicted) and (evicted.fault, evicted.phase) == (other, other_phase) {
+        before == evicted.occurrences and @get(other, other_phase) is none
+      } else {
+        (other, other_phase) == (fault, phase) or @get(other, other_phase) == before
+      }
+    }
+  }
+
+  // A serious entry can still be found, unless the new fault is more serious still.
+  claim if was_sound {
+    every other: Fault, other_phase: Phase {
+      if other.severity != :minor
+          and Int(other.severity) >= Int(fault.severity)
+          and (old self).get(other, other_phase) is some(before) {
+        @get(other, other_phase) is some(after) and after.count >= before.count
+      }
+    }
+  }
+
   // A serious entry stays, with its counts, unless the new fault is more serious still.
   claim every slot, held in old @slots.keys {
     if held != pack(fault, phase)
@@ -59,6 +108,15 @@ export fn Tally.record(edit self, fault: Fault, phase: Phase, time: u32) -> Outc
   claim if succeeds and result is :replaced(evicted) {
     every held in old @slots.keys {
       unpack(held) is some((other, _)) and Int(other.severity) >= Int(evicted.fault.severity)
+    }
+  }
+
+  // A fault goes without an entry only if no slot is vacant, and no entry is minor or less serious.
+  claim if succeeds and result is :folded {
+    every held in old @slots.keys {
+      unpack(held) is some((other, _))
+        and other.severity != :minor
+        and Int(other.severity) >= Int(fault.severity)
     }
   }
 
@@ -99,6 +157,17 @@ export fn Tally.record(edit self, fault: Fault, phase: Phase, time: u32) -> Outc
 // Removes an entry, as after a repair, and returns what it had counted. Those occurrences go on
 // counting in its subsystem's total.
 export fn Tally.remove(edit self, fault: Fault, phase: Phase) -> Occurrences? fails Damage {
+  // The entry goes, and every other is found as it was.
+  claim if (old self).check() succeeds {
+    succeeds
+      and result == (old self).get(fault, phase)
+      and @get(fault, phase) is none
+      and every other: Fault, other_phase: Phase {
+        (other, other_phase) == (fault, phase)
+          or @get(other, other_phase) == (old self).get(other, other_phase)
+      }
+  }
+
   // Every other entry stays, with its counts.
   claim every slot, held in old @slots.keys {
     (old self).slots.is_vacant(slot)
@@ -122,6 +191,9 @@ export fn Tally.remove(edit self, fault: Fault, phase: Phase) -> Occurrences? fa
 
 // What a combination's entry has counted since it was made, or none if it has no entry now.
 export fn Tally.get(self, fault: Fault, phase: Phase) -> Occurrences? fails Damage {
+  // It finds every entry that's stored, and no other.
+  claim if @check() succeeds { succeeds and result == @slots.stored(pack(fault, phase)) }
+
   place = try @slots.find(pack(fault, phase))
   @slots.counters.get(place.slot)
 }
@@ -169,6 +241,8 @@ fn Tally.fold(edit self, fault: Fault, place: Place) -> Slot fails Damage {
 }
 
 fn Tally.entry_in(self, slot: Slot) -> Entry? {
+  claim if result is some(entry) { pack(entry.fault, entry.phase) == @slots.keys[slot] }
+
   (fault, phase) = try unpack(@slots.keys[slot])
   Entry { fault, phase, occurrences: @slots.counters.get(slot) }
 }

@@ -86,6 +86,11 @@ pub fn Slots.find(self, key: u16) -> Place? fails Damage {
       }
   }
 
+  claim if @is_sound() and key != vacant {
+    succeeds
+      and @stored(key) == if result is some(place) { @counters.get(place.slot) } else { none }
+  }
+
   proof if are_chains(@links) { chains.step_from(@links, home_of(key)) }
   var place = Place { slot: home_of(key), previous: none }
   for step in 0..capacity {
@@ -157,7 +162,11 @@ pub fn Slots.insert(edit self, key: u16, occurrences: Occurrences, spare: Slot) 
         + if is_key_of(key, subsystem) { Int(occurrences.count) } else { 0 }
   }
 
-  claim if (old self).is_sound() and level_of(key) > 0 and not (old @keys).has(key) { @is_sound() }
+  claim if (old self).is_sound() and level_of(key) > 0 and (old self).stored(key) is none {
+    @is_sound() and every other: u16 {
+      @stored(other) == if other == key { occurrences } else { (old self).stored(other) }
+    }
+  }
 
   home = home_of(key)
   slot = if @is_vacant(home) { home } else { spare }
@@ -174,6 +183,9 @@ pub fn Slots.insert(edit self, key: u16, occurrences: Occurrences, spare: Slot) 
 // home, or else is linked in after its home again. A key's home comes before it on the chain, so by
 // then that home has been dealt with.
 pub fn Slots.remove(edit self, place: Place) -> Slot fails Damage {
+  spec was_sound =
+    (old self).is_sound() and not (old self).is_vacant(place.slot) and (old self).is_place(place)
+
   claim if succeeds { @is_vacant(result) }
 
   // Every other entry stays in the table with its counts, even if a damaged link stops the work.
@@ -185,10 +197,11 @@ pub fn Slots.remove(edit self, place: Place) -> Slot fails Damage {
   }
 
   // A sound table stays sound, so a search still finds every other entry.
-  claim if (old self).is_sound()
-      and not (old self).is_vacant(place.slot)
-      and (old self).is_place(place) {
-    succeeds and @is_sound()
+  claim if was_sound { succeeds and @is_sound() }
+  claim if was_sound {
+    every key: u16 {
+      @stored(key) == if key == old @keys[place.slot] { none } else { (old self).stored(key) }
+    }
   }
 
   // No key is added, and the removed one is gone.
@@ -196,8 +209,6 @@ pub fn Slots.remove(edit self, place: Place) -> Slot fails Damage {
     @is_vacant(slot)
       or any was in 0..capacity { was != place.slot and old @keys[was] == @keys[slot] }
   }
-
-  spec was_sound = @is_sound() and not @is_vacant(place.slot) and @is_place(place)
 
   if place.previous is some(previous) { @links[previous] = end_of_chain }
   spec parted = self
@@ -392,6 +403,12 @@ spec fn Slots.is_place(self, place: Place) -> Bool {
   } else {
     home_of(@keys[place.slot]) == place.slot
   }
+}
+
+// What's stored under a key, wherever that is, and whatever the links say.
+pub spec fn Slots.stored(self, key: u16) -> Occurrences? {
+  if key == vacant { return none }
+  @counters.get(try @keys.find(key))
 }
 
 pub spec fn Slots.has_entry(self, key: u16, occurrences: Occurrences) -> Bool {

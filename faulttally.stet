@@ -14,7 +14,7 @@ must terminate
 import ./counters { is_sum, once }
 import ./fault as faults { pack, unpack }
 import ./slots { Place, Slots }
-import ./totals
+import ./totals { has_absorbed }
 
 // How many entries a tally holds.
 pub const capacity = slots.capacity
@@ -46,7 +46,8 @@ pub type Tally { slots: Slots }
   }
 
 export fn Tally.new() -> Tally {
-  claim result.check() succeeds
+  claim result.is_intact()
+  claim every subsystem: Subsystem { result.total(subsystem) is none }
   claim every fault: Fault {
     every phase: Phase { result.get(fault, phase) is none }
   }
@@ -80,6 +81,15 @@ export fn Tally.record(edit self, fault: Fault, phase: Phase, time: u32) -> Outc
       } else {
         (other, other_phase) == (fault, phase) or @get(other, other_phase) == before
       }
+    }
+  }
+
+  // What's folded or evicted goes into its own subsystem's total, even one that's saturated.
+  claim if (old self).is_intact() and succeeds {
+    match result {
+      :folded => @has_folded(old self, fault, once(time))
+      :replaced(evicted) => @has_folded(old self, evicted.fault, evicted.occurrences)
+      :counted | :added => @has_totals_of(old self)
     }
   }
 
@@ -120,10 +130,12 @@ export fn Tally.record(edit self, fault: Fault, phase: Phase, time: u32) -> Outc
     }
   }
 
-  // This occurrence is counted once, under its own subsystem, and no earlier one is lost.
+  // This occurrence is counted once, under its own subsystem, unless the call fails. No earlier one
+  // is lost either way.
   claim every subsystem: Subsystem {
-    if succeeds and @is_exact(subsystem) {
-      @count_for(subsystem) == (old self).count_for(subsystem) + Int(subsystem == fault.subsystem)
+    if @is_exact(subsystem) {
+      @count_for(subsystem)
+        == (old self).count_for(subsystem) + Int(succeeds and subsystem == fault.subsystem)
     }
   }
 
@@ -166,6 +178,15 @@ export fn Tally.remove(edit self, fault: Fault, phase: Phase) -> Occurrences? fa
         (other, other_phase) == (fault, phase)
           or @get(other, other_phase) == (old self).get(other, other_phase)
       }
+  }
+
+  // What it had counted goes into its subsystem's total, even one that's saturated.
+  claim if (old self).is_intact() and succeeds {
+    if result is some(occurrences) {
+      @has_folded(old self, fault, occurrences)
+    } else {
+      @has_totals_of(old self)
+    }
   }
 
   // Every other entry stays, with its counts.
@@ -245,6 +266,25 @@ fn Tally.entry_in(self, slot: Slot) -> Entry? {
 
   (fault, phase) = try unpack(@slots.keys[slot])
   Entry { fault, phase, occurrences: @slots.counters.get(slot) }
+}
+
+// Whether it passes its check, and its counters make sense, which the check doesn't look at.
+spec fn Tally.is_intact(self) -> Bool {
+  @check() succeeds and @slots.totals.is_intact() and every key: u16 {
+    if @slots.stored(key) is some(occurrences) { occurrences.count > 0 }
+  }
+}
+
+// Whether a fault's occurrences have gone into its subsystem's total, and no other has changed.
+spec fn Tally.has_folded(self, before: Tally, fault: Fault, occurrences: Occurrences) -> Bool {
+  has_absorbed(@total(fault.subsystem), before.total(fault.subsystem), fault, occurrences)
+    and every other: Subsystem {
+      other == fault.subsystem or @total(other) == before.total(other)
+    }
+}
+
+spec fn Tally.has_totals_of(self, before: Tally) -> Bool {
+  every subsystem: Subsystem { @total(subsystem) == before.total(subsystem) }
 }
 
 // All of a subsystem's occurrences, in its entries and in its total.

@@ -1,6 +1,6 @@
 // A total for each subsystem, of the occurrences that no entry holds.
 
-import ./counters { Counters, Occurrences }
+import ./counters { Counters, Occurrences, is_sum }
 import ./fault { Fault, Severity, Subsystem }
 
 const subsystem_count = Subsystem.all.size
@@ -12,10 +12,21 @@ pub data Total { occurrences: Occurrences, worst: Severity }
 pub data Totals { counters: Counters<subsystem_count>, severities: [u8; subsystem_count] }
 
 pub fn Totals.new() -> Totals {
+  claim result.is_intact()
+
   Totals { counters: Counters.new(), severities: [0; subsystem_count] }
 }
 
 pub fn Totals.add(edit self, fault: Fault, occurrences: Occurrences) {
+  claim if (old self).is_intact() and occurrences.count > 0 {
+    @is_intact()
+      and has_absorbed(@get(fault.subsystem), (old self).get(fault.subsystem), fault, occurrences)
+  }
+
+  claim every other: Subsystem {
+    other == fault.subsystem or @get(other) == (old self).get(other)
+  }
+
   at = Int(fault.subsystem)
   @counters.add(at, occurrences)
   @severities[at] |= bit_for(fault.severity)
@@ -33,4 +44,16 @@ fn bit_for(severity: Severity) -> u8 { u8(1) << Int(severity) }
 fn worst_of(severities: u8) -> Severity {
   if (severities & bit_for(:critical)) != 0 { return :critical }
   if (severities & bit_for(:serious)) != 0 { :serious } else { :minor }
+}
+
+// Whether no empty total has a severity, which would be blamed on its first fault.
+pub spec fn Totals.is_intact(self) -> Bool {
+  every at in 0..subsystem_count { @counters.counts[at] > 0 or @severities[at] == 0 }
+}
+
+// Whether `after` is the total `before`, with a fault's occurrences and its severity taken in.
+pub spec fn has_absorbed(after: Total?, before: Total?, fault: Fault, more: Occurrences) -> Bool {
+  after is some(total)
+    and is_sum(total.occurrences, before?.occurrences, more)
+    and Int(total.worst) == max(Int(before?.worst else :minor), Int(fault.severity))
 }

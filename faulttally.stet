@@ -44,6 +44,11 @@ pub type Tally { slots: Slots }
   claim every pub method {
     if (old self).check() succeeds { @check() succeeds }
   }
+  // A flag is never lost. An entry's goes to its subsystem's total if the entry does.
+  claim every pub method { @keeps_total_flags(old self) }
+  claim every pub method {
+    if (old self).check() succeeds { @keeps_entry_flags(old self) }
+  }
 
 export fn Tally.new() -> Tally {
   claim result.is_intact()
@@ -285,6 +290,26 @@ spec fn Tally.has_folded(self, before: Tally, fault: Fault, occurrences: Occurre
 
 spec fn Tally.has_totals_of(self, before: Tally) -> Bool {
   every subsystem: Subsystem { @total(subsystem) == before.total(subsystem) }
+}
+
+spec fn Tally.keeps_total_flags(self, before: Tally) -> Bool {
+  every subsystem: Subsystem {
+    if is_flagged(before.total(subsystem)?.occurrences) {
+      is_flagged(@total(subsystem)?.occurrences)
+    }
+  }
+}
+
+spec fn Tally.keeps_entry_flags(self, before: Tally) -> Bool {
+  every fault: Fault, phase: Phase {
+    if before.get(fault, phase) returns was and is_flagged(was) {
+      @get(fault, phase) returns now and is_flagged(now else @total(fault.subsystem)?.occurrences)
+    }
+  }
+}
+
+spec fn is_flagged(counter: Occurrences?) -> Bool {
+  counter is some(occurrences) and occurrences.count == 65_535 and occurrences.is_saturated()
 }
 
 // All of a subsystem's occurrences, in its entries and in its total.

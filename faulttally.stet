@@ -44,6 +44,10 @@ pub type Tally { slots: Slots }
   claim every pub method {
     if (old self).check() succeeds { @check() succeeds }
   }
+  // No call damages a tally, so the claims about an intact one cover any sequence of calls.
+  claim every pub method {
+    if (old self).is_intact() { @is_intact() }
+  }
   // A flag is never lost. An entry's goes to its subsystem's total if the entry does.
   claim every pub method { @keeps_total_flags(old self) }
   claim every pub method {
@@ -168,6 +172,7 @@ export fn Tally.record(edit self, fault: Fault, phase: Phase, time: u32) -> Outc
 
   spare = @fold(held.fault, @slots.place_of(weakest))
   @slots.insert(key, once(time), spare)
+  proof if was_sound { eviction_keeps_flags(old self, self, held) }
   :replaced(held)
 }
 
@@ -300,7 +305,9 @@ spec fn Tally.keeps_total_flags(self, before: Tally) -> Bool {
   }
 }
 
+// Whether each entry that was flagged still is, or else has gone, and its total is flagged.
 spec fn Tally.keeps_entry_flags(self, before: Tally) -> Bool {
+  opaque
   every fault: Fault, phase: Phase {
     if before.get(fault, phase) returns was and is_flagged(was) {
       @get(fault, phase) returns now and is_flagged(now else @total(fault.subsystem)?.occurrences)
@@ -310,6 +317,25 @@ spec fn Tally.keeps_entry_flags(self, before: Tally) -> Bool {
 
 spec fn is_flagged(counter: Occurrences?) -> Bool {
   counter is some(occurrences) and occurrences.count == 65_535 and occurrences.is_saturated()
+}
+
+// An eviction takes a flag from just one entry, and that goes to its total.
+proof fn eviction_keeps_flags(before: Tally, after: Tally, evicted: Entry) {
+  spec gone = pack(evicted.fault, evicted.phase)
+
+  require before.check() succeeds, after.check() succeeds
+  require before.slots.stored(gone) == evicted.occurrences, after.slots.stored(gone) is none
+  require every key: u16 {
+    key == gone
+      or before.slots.stored(key) is none
+      or after.slots.stored(key) == before.slots.stored(key)
+  }
+
+  require if is_flagged(evicted.occurrences) {
+    is_flagged(after.total(evicted.fault.subsystem)?.occurrences)
+  }
+
+  claim after.keeps_entry_flags(before)
 }
 
 // All of a subsystem's occurrences, in its entries and in its total.

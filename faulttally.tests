@@ -101,6 +101,18 @@ test "a saturated entry is still flagged once it's folded" {
   expect tally.total(:boiler)?.occurrences == saturated
 }
 
+test "a saturated total still learns the times and severity of a fault that's folded" {
+  var tally = full_of(:critical)
+  for _ in 0..65_535 { _ = tally.record(boiler(:minor), :idle, 300) }
+  expect tally.total(:boiler)
+    == Total { occurrences: Occurrences { count: 65_535, first: 300, last: 300 }, worst: :minor }
+
+  expect tally.record(boiler(:critical), :idle, 400) == :folded
+  expect tally.record(boiler(:minor), :idle, 200) == :folded
+  expect tally.total(:boiler)
+    == Total { occurrences: Occurrences { count: 65_535, first: 200, last: 400 }, worst: :critical }
+}
+
 test "entries are listed by severity, and then with the latest first" {
   var tally = Tally.new()
   expect tally.entries().is_empty()

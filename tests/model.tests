@@ -1,25 +1,27 @@
-// Compares the tally with a plain version, which keeps the time of every occurrence in lists.
+// Compares the tally with a plain version, which keeps every occurrence in lists.
 import faulttally { Entry, Fault, Occurrences, Outcome, Phase, Severity, Subsystem, Tally, Total }
 import random
 
-data History { fault: Fault, phase: Phase, times: List<u32> }
+// Occurrences that all came at one time. Nothing limits the count.
+data Burst { time: u32, count: Int }
+data History { fault: Fault, phase: Phase, bursts: List<Burst> }
 data Model { kept: List<History> = [], folded: List<History> = [] }
 
-fn summary(times: [u32]) -> Occurrences {
-  in_order = times.sorted()
+fn summary(bursts: [Burst]) -> Occurrences {
+  in_order = bursts.map(burst => burst.time).sorted()
   Occurrences {
-    count: u16(min(times.size, 65_535)),
+    count: u16(min(bursts.sum(burst => burst.count), 65_535)),
     first: in_order[0],
-    last: in_order[times.size - 1],
+    last: in_order[bursts.size - 1],
   }
 }
 
 fn History.entry(self) -> Entry {
-  Entry { fault: @fault, phase: @phase, occurrences: summary(@times) }
+  Entry { fault: @fault, phase: @phase, occurrences: summary(@bursts) }
 }
 
 fn History.worth(self) -> (Int, u32, Int, u8, Int) {
-  (Int(@fault.severity), summary(@times).last, Int(@fault.subsystem), @fault.code, Int(@phase))
+  (Int(@fault.severity), summary(@bursts).last, Int(@fault.subsystem), @fault.code, Int(@phase))
 }
 
 fn Model.find(self, fault: Fault, phase: Phase) -> Size? {
@@ -32,13 +34,14 @@ fn Model.fold(edit self, at: Size) -> Entry {
   history.entry()
 }
 
-fn Model.record(edit self, fault: Fault, phase: Phase, time: u32) -> Outcome {
+// Returns where the burst's first occurrence goes. The rest follow it there.
+fn Model.record(edit self, fault: Fault, phase: Phase, burst: Burst) -> Outcome {
   if @find(fault, phase) is some(at) {
-    @kept[at].times.push(time)
+    @kept[at].bursts.push(burst)
     return :counted
   }
 
-  newcomer = History { fault, phase, times: [time] }
+  newcomer = History { fault, phase, bursts: [burst] }
   if @kept.size < 32 {
     @kept.push(newcomer)
     return :added
@@ -62,7 +65,7 @@ fn Model.remove(edit self, fault: Fault, phase: Phase) -> Occurrences? {
 fn Model.total(self, subsystem: Subsystem) -> Total? {
   histories = @folded.filter(history => history.fault.subsystem == subsystem)
   worst = (try histories.max_by(history => Int(history.fault.severity))).fault.severity
-  Total { occurrences: summary(histories.flat_map(history => history.times)), worst }
+  Total { occurrences: summary(histories.flat_map(history => history.bursts)), worst }
 }
 
 // Just above 32, entries come back after they're folded. Well above it, the worst crowd out the
@@ -84,13 +87,14 @@ test "the tally agrees with plain lists" (seed: u32, variety: Variety, is_clock_
     } else {
       // The times are in no order, and a coarse clock makes many of them tie.
       time = u32(rng.below(if is_clock_coarse { 3 } else { 1 << 32 }))
-      expect tally.record(fault, phase, time) == model.record(fault, phase, time)
+      expect tally.record(fault, phase, time)
+        == model.record(fault, phase, Burst { time, count: 1 })
       recorded[Int(fault.subsystem)] += 1
     }
 
     expect tally.check() succeeds
     for kept in model.kept {
-      expect tally.get(kept.fault, kept.phase) == summary(kept.times)
+      expect tally.get(kept.fault, kept.phase) == summary(kept.bursts)
     }
   }
 
@@ -103,5 +107,52 @@ test "the tally agrees with plain lists" (seed: u32, variety: Variety, is_clock_
     own = entries.filter(entry => entry.fault.subsystem == subsystem)
     in_total = tally.total(subsystem)?.occurrences.count else 0
     expect own.sum(entry => Int(entry.occurrences.count)) + in_total == recorded[Int(subsystem)]
+  }
+}
+
+// Records a burst in both, and returns whether they agree on each of its occurrences.
+fn record_in_both(edit tally: Tally, edit model: Model, fault: Fault, burst: Burst) -> Bool {
+  outcome = model.record(fault, :idle, burst)
+  if tally.record(fault, :idle, burst.time) != outcome { return false }
+
+  repeat: Outcome = if outcome is :folded { :folded } else { :counted }
+  for _ in 1..burst.count {
+    if tally.record(fault, :idle, burst.time) != repeat { return false }
+  }
+
+  true
+}
+
+test "the tally agrees with plain lists as its counters saturate" {
+  set_time_limit(120s)
+
+  // A minor fault gets an entry and a total to the brink, or past it, before the table fills up.
+  (seed, brink) = (each(1, 2), each(65_533, 65_535, 65_537))
+  var rng = random.new(seed), tally = Tally.new(), model = Model {}
+  for subsystem in [Subsystem.boiler, :pump] {
+    flood = Fault { subsystem, code: 0, severity: :minor }
+    expect record_in_both(edit tally, edit model, flood, Burst { time: 1000, count: brink })
+  }
+
+  drip = Fault { subsystem: :pump, code: 0, severity: :minor }
+  expect tally.remove(drip, :idle) == model.remove(drip, :idle)
+
+  // The faults get worse and the times spread out, so the totals keep having something to learn.
+  for step in 0..450 {
+    severity = Severity.all[rng.below(1 + step / 150)]
+    fault = Fault { subsystem: Subsystem.all[rng.below(2)], code: u8(rng.below(60)), severity }
+    if rng.below(10) == 0 {
+      expect tally.remove(fault, :idle) == model.remove(fault, :idle)
+    } else {
+      time = u32(if rng.below(2) == 0 { 1000 - step } else { 1000 + step })
+      expect record_in_both(edit tally, edit model, fault, Burst { time, count: 1 + rng.below(2) })
+    }
+
+    expect Subsystem.all.all(subsystem => tally.total(subsystem) == model.total(subsystem))
+    expect model.kept.all(kept => tally.get(kept.fault, :idle) == summary(kept.bursts))
+  }
+
+  for subsystem in [Subsystem.boiler, :pump] {
+    expect tally.total(subsystem) is some(total) and total.occurrences.is_saturated()
   }
 }

@@ -34,11 +34,17 @@ That prints `2 stalls, from 1200 to 1950`. For a whole technician's report, buil
 | `remove(fault, phase)` | Folds an entry into its total, as after a repair. |
 | `each_entry(visit)` | Visits every entry, even if the links are broken. |
 | `entries()` | Lists the entries, the most serious first. It uses the heap, and is only for Stet. |
-| `check()` | Checks every link, and fails with the flaw and its slot. It can't tell that a count or a time was changed. |
+| `check()` | Checks every link, and fails with the flaw and its slot. It isn't a checksum (see below). |
 
 A fault is `minor`, `serious` or `critical`. When the table is full, the least serious entry is folded into its subsystem's total, and between equals, the one that has been quiet longest. A minor entry gives way to any new fault, a serious one only to a critical fault, and a critical one never does. If no entry gives way, the new fault goes into the total itself.
 
 A count stops at 65,535, where `is_saturated()` flags it. A call fails, with `Damage`, only if something else has written over the tally's memory.
+
+**What `check` can't see.** It doesn't look at counts, times or totals, including a total's worst severity. Of damage to a single key, it misses:
+- A change to any other valid key that's not in the table, and that could be in that slot, since its home is earlier on the same chain, or is that slot and begins the chain. The counts then belong to another fault, phase or severity. In a vacant slot, this makes up an entry.
+- A key that's set to zero, if no link leads to or from its slot. That entry is lost, however serious.
+
+It notices any other change to one key, and any change to one link. Changes to several at once pass if they leave a sound table, so a tally that was wiped to zeros passes as an empty one.
 
 **From C,** build with `stet release faulttally.stet --lib c --freestanding -o dist/c`. hosts/c/firmware.c shows the calls, and test/hosts.sh how to link. On x86-64 the library has about 12 KB of code, and its own frames take under 500 bytes of stack. Stet can't yet build for a microcontroller, or any 32-bit processor.
 

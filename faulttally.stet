@@ -254,7 +254,8 @@ pub fn Tally.entries(self) -> List<Entry> fails Damage {
 }
 
 // Fails unless the links form sound chains, along which every entry can be found. It isn't a
-// checksum, so it can't tell that a count or a time has been changed.
+// checksum. It doesn't look at counts, times or totals, and it misses a key that was changed to one
+// that could be in that slot, or zeroed in a slot with no links.
 export fn Tally.check(self) fails Damage { @slots.check() }
 
 // Minor faults take turns, so that the table stays current. Among worse ones the earlier stays,

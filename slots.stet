@@ -5,7 +5,7 @@
 // Every field is a plain number, and no function trusts a link, so damaged memory can't send one
 // out of bounds or into an endless loop.
 
-part proofs/removal
+part proofs/checking, proofs/removal
 
 import ./counters { Counters, Occurrences }
 import ./fault { Subsystem, is_key_of, level_of }
@@ -377,15 +377,6 @@ spec fn Slots.has_proper_link(self, slot: Slot) -> Bool {
   next = next_of(@links, slot)
   next < 0 or (next < capacity and not @is_vacant(slot) and @is_displaced(next))
 }
-
-// Whether an entry has a severity, a search finds it, and its chain ends.
-spec fn Slots.passes_check(self, slot: Slot) -> Bool {
-  level_of(@keys[slot]) > 0
-    and (@find(@keys[slot]) returns some(place) and place.slot == slot)
-    and next_of(@links, walk(@links, slot, capacity)) < 0
-}
-
-spec fn has_bit(mask: u32, slot: Slot) -> Bool { (mask & (u32(1) << slot)) != 0 }
 
 spec fn Slots.is_reachable(self, slot: Slot) -> Bool {
   leads_to(@links, home_of(@keys[slot]), slot)

@@ -110,6 +110,24 @@ test "the check notices a key with no severity" {
   expect slots.check() fails Damage { flaw: :bad_key, slot: 9 }
 }
 
+test "the check misses a changed key that could have been in its slot" {
+  // The chains are 9, 0 and 20 alone.
+  var slots = with_homes([9, 9, 20])
+  (slot, key, is_missed) = each(
+    (20, vacant, true),                     // An entry is lost.
+    (20, key_with_home(20, 0x8000), true),  // It becomes another fault.
+    (0, key_with_home(9, 0x8000), true),    // So does one that's further down a chain.
+    (5, key_with_home(5, 0x8000), true),    // An entry is made up.
+    (9, vacant, false),
+    (0, vacant, false),
+    (20, key_with_home(9, 0x8000), false),
+    (0, key_with_home(0, 0x8000), false),
+  )
+
+  slots.keys[slot] = key
+  if is_missed { expect slots.check() succeeds } else { expect slots.check() fails Damage { .. } }
+}
+
 // Removes the key in a slot, and returns whether all the others can still be found.
 fn Slots.survives_removing(edit self, slot: Slot) -> Bool {
   key = @keys[slot]

@@ -130,6 +130,16 @@ export fn Tally.record(edit self, fault: Fault, phase: Phase, time: u32) -> Outc
     }
   }
 
+  // Of the entries that are as serious as the evicted one, none has been quiet for longer.
+  claim if succeeds and result is :replaced(evicted) {
+    every slot in 0..capacity {
+      if (old self).entry_in(slot) is some(other)
+          and other.fault.severity == evicted.fault.severity {
+        other.occurrences.last >= evicted.occurrences.last
+      }
+    }
+  }
+
   // A fault goes without an entry only if no slot is vacant, and no entry is minor or less serious.
   claim if succeeds and result is :folded {
     every held in old @slots.keys {

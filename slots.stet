@@ -131,18 +131,17 @@ pub fn Slots.place_of(self, slot: Slot) -> Place fails Damage {
 // entry. Between equals it's the one that has been quiet the longest, and then the lowest key.
 pub fn Slots.weakest(self) -> Slot {
   claim every key in @keys { level_of(@keys[result]) <= level_of(key) }
+  claim every slot, key in @keys {
+    level_of(key) > level_of(@keys[result])
+      or (@counters.lasts[result], @keys[result]) <= (@counters.lasts[slot], key)
+  }
 
   // Each slot's rank is one number that ends with the slot, so the scan needs no branches.
   var lowest = Int.max_value()
   for slot, key in @keys {
-    // The top of the lowest rank is the least severity so far, and its bottom is a slot that has
-    // it.
-    invariant every seen in 0..slot { lowest >> 53 <= level_of(@keys[seen]) }
-    invariant if slot == 0 {
-      lowest == Int.max_value()
-    } else {
-      lowest >> 53 == level_of(@keys[lowest % capacity])
-    }
+    // The lowest rank so far is that of the slot at its bottom.
+    invariant every seen in 0..slot { lowest <= @rank_of(seen) }
+    invariant lowest == if slot == 0 { Int.max_value() } else { @rank_of(lowest % capacity) }
 
     rank =
       (level_of(key) << 53) + (Int(@counters.lasts[slot]) << 21) + (Int(key) << slot_bits) + slot
@@ -394,6 +393,13 @@ spec fn Slots.is_place(self, place: Place) -> Bool {
   } else {
     home_of(@keys[place.slot]) == place.slot
   }
+}
+
+spec fn Slots.rank_of(self, slot: Slot) -> Int {
+  (level_of(@keys[slot]) << 53)
+    + (Int(@counters.lasts[slot]) << 21)
+    + (Int(@keys[slot]) << slot_bits)
+    + slot
 }
 
 // What's stored under a key, wherever that is, and whatever the links say.

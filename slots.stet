@@ -57,7 +57,6 @@ pub data Place { slot: Slot, previous: Slot? }
 pub fn Slots.new() -> Slots {
   claim result.is_sound()
 
-  proof chains.has_no_links([end_of_chain; capacity])
   Slots {
     counters: Counters.new(),
     keys: [vacant; capacity],
@@ -100,6 +99,7 @@ pub fn Slots.find(self, key: u16) -> Place? fails Damage {
       place.slot == home_of(key)
     }
 
+    // It has neither passed the key, nor taken more steps than a chain has room for.
     invariant if are_chains(@links) {
       leads_to(@links, home_of(key), place.slot)
         and distance_of(@links, place.slot) + step < capacity
@@ -110,7 +110,6 @@ pub fn Slots.find(self, key: u16) -> Place? fails Damage {
         }
     }
 
-    proof if are_chains(@links) { chains.step_from(@links, place.slot) }
     if @keys[place.slot] == key { return place }
     place = Place { slot: try @next(place.slot), previous: place.slot }
   }
@@ -218,6 +217,7 @@ pub fn Slots.remove(edit self, place: Place) -> Slot fails Damage {
   var rest = @cut_after(hole)
   proof if was_sound { began_removal(old self, parted, self, place, rest) }
   for step in 0..capacity {
+    // Fewer entries are waiting after each pass, so the loop doesn't run out.
     invariant if was_sound {
       @is_mending(hole, rest)
         and if rest is some(first) {
@@ -227,6 +227,7 @@ pub fn Slots.remove(edit self, place: Place) -> Slot fails Damage {
         }
     }
 
+    // Even in a damaged table, the hole stays empty and no other entry is lost.
     invariant @is_vacant(hole)
     invariant @has_entries_of(old self, place.slot)
 
@@ -259,6 +260,7 @@ pub fn Slots.check(self) fails Damage {
 
   var linked_to: u32 = 0
   for slot in 0..capacity {
+    // The mask has the slots that are linked to so far, and those links are proper and never meet.
     invariant every target in 0..capacity {
       has_bit(linked_to, target) == any seen in 0..slot { next_of(@links, seen) == target }
     }
@@ -301,7 +303,6 @@ fn Slots.check_entry(self, slot: Slot) fails Damage {
     invariant walk(@links, at, capacity - step) == walk(@links, slot, capacity)
     invariant if are_chains(@links) { distance_of(@links, at) + step < capacity }
 
-    proof if are_chains(@links) { chains.step_from(@links, at) }
     at = @next(at) else return
   }
 

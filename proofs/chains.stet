@@ -193,13 +193,6 @@ proof fn walks_stay_apart(links: [u8], a: Int, b: Int, limit: Int) {
   }
 }
 
-pub proof fn has_no_links(links: [u8]) {
-  require every link in links { link == 0 }
-  claim are_chains(links)
-
-  is_described(links, slot => slot, _ => 0)
-}
-
 // A lone slot can be put into another chain, right after `at`.
 pub proof fn was_linked(before: [u8], after: [u8], at: Int, lone: Int) {
   require are_chains(before), 0 <= at < before.size, 0 <= lone < before.size, at != lone

@@ -71,6 +71,7 @@ proof fn began_removal(sound: Slots, parted: Slots, after: Slots, place: Place, 
   chains.was_cut(parted.links, after.links, place.slot)
 }
 
+// Cutting the first waiting entry from the others.
 proof fn took_first(before: Slots, after: Slots, hole: Slot, taken: Slot, rest: Slot?) {
   require before.is_mending(hole, taken)
   require after.keys == before.keys, after.links == before.links.with_item_at(taken, 0)
@@ -86,6 +87,7 @@ proof fn took_first(before: Slots, after: Slots, hole: Slot, taken: Slot, rest: 
   chains.was_cut(before.links, after.links, taken)
 }
 
+// Moving it into the hole, which is its home. The slot that it leaves is the new hole.
 proof fn moved_home(before: Slots, after: Slots, hole: Slot, taken: Slot, rest: Slot?) {
   require before.has_taken(taken, hole, rest), home_of(before.keys[taken]) == hole
   require after.links == before.links
@@ -96,6 +98,7 @@ proof fn moved_home(before: Slots, after: Slots, hole: Slot, taken: Slot, rest: 
   chains.begins_a_chain(before.links, hole)
 }
 
+// Or else linking it in after its home.
 proof fn relinked(before: Slots, after: Slots, hole: Slot, taken: Slot, rest: Slot?) {
   spec home = home_of(before.keys[taken])
 

@@ -6,6 +6,7 @@
 - **Which subsystems and phases does the machine have?** SPEC.md lists none, so fault.stet has eight likely ones of each. They can be renamed freely, but a ninth wouldn't fit in a key.
 - **Is there a clock that survives a restart?** The package assumes so. It takes a 32-bit time from its caller, in any unit, and a lower number is always earlier.
 - **Does the tally have to survive a power cut?** SPEC.md doesn't say, so the package saves nothing, and has no checksum. Where its bytes live is up to the firmware.
+- **Should the check notice every changed key?** SPEC.md only asks it to check the links, so it misses some damage to keys, which can lose or rename a serious entry (README.md says which). Noticing that would take a checksum, kept up by every call that changes a key.
 
 ## Rules that must always hold
 1. A serious fault is never evicted for a less serious one.

@@ -51,17 +51,28 @@ It notices any other change to one key, and any change to one link. Changes to s
 **Speed.** On a full table and an x86-64 server, bench/main.stet records a repeat in about 12 ns, a fault that's folded in 35 ns, and one that evicts in 75 ns.
 
 ## What's proved
-These hold whatever is in the tally's memory.
-- A serious or critical entry keeps its counts when another fault is recorded, unless that fault is more serious still. An entry is reported as evicted only if the table was full, and had none less serious.
-- Removing an entry leaves every other in the table, with its counts.
-- A `record` that succeeds adds exactly one to its subsystem's entries and total taken together, and changes no other subsystem's sum. `remove` changes no sum. This covers each subsystem that has no saturated counter.
-- A total never goes down. Adding to a counter stops at 65,535, and exactly that count is flagged.
-- If `check` passes, a search finds every entry.
-- No call panics or loops forever, and `record` and `remove` never allocate. A call from C does stop if it's given a subsystem, severity or phase that doesn't exist.
+**For any sequence of calls on a new tally,** as long as nothing else writes over its memory:
+- A new tally is empty. `record`, `remove`, `get` and `check` never fail.
+- **Removing an entry never makes another unreachable.** `remove` returns what `get` would have, and afterward `get` finds every other entry as it was. So it does after `record`, apart from an entry that's reported as evicted.
+- **A serious fault is never evicted for a less serious one.** `get` still finds a serious or critical entry after a `record`, unless the new fault is more serious still.
+- **Every occurrence is counted,** in its own entry or else in its subsystem's total, as `record` reports. An entry that's evicted or removed goes into its subsystem's total. Each count grows by just that much, up to 65,535. First and last times and a total's worst severity are kept right, even once the count is saturated. No other total changes.
+- **A counter at its maximum stays there, and is flagged.** If a flagged entry is evicted or removed, its total is flagged. Only a count of 65,535 is flagged.
+
+**For any tally that passes `check`,** even one that was written over:
+- `get` finds every entry that's stored. `record`, `remove` and `get` don't fail, and `check` passes afterward.
+- `check` notices any change to one link, and misses just those changes to one key that are listed above.
+
+**Whatever is in the tally's memory:**
+- A serious or critical entry stays stored, with its counts, when another fault is recorded, unless that fault is more serious still. Removing an entry leaves every other stored, with its counts. If links are broken, `get` may not find them.
+- An entry is reported as evicted only if the table was full, had none less serious, and had none as serious that had been quiet for longer. A fault is reported as folded only if the table was full, and had no entry that was minor or less serious.
+- A `record` that succeeds adds exactly one to its subsystem's entries and total taken together, and changes no other subsystem's sum. One that fails changes no sum, and nor does `remove`. This covers each subsystem that's left with no saturated counter.
+- A total's count never goes down.
+- No call panics or loops forever, and `record` and `remove` never allocate. Only a release proves the first two, and test/hosts.sh makes one. A call from C is checked at run time, and stops if it's given a subsystem, severity or phase that doesn't exist.
+
+The claims are in faulttally.stet, and those on what `check` notices are in proofs/checking.stet. Each is about one call at a time, so firmware mustn't let an interrupt or a thread use a tally during another call that changes it.
 
 ## What's only tested
-- **Removing or adding an entry never makes another unreachable,** so calls on an undamaged tally never fail. The tests make every removal from all 3,125 ways that five keys can collide in five slots, and from chains of 32, and turn crowded tables over at random.
-- That an occurrence goes to the right entry, the first and last times, which of several equals is evicted, and what `get`, `total` and `entries` return. These are compared with a plain version, in tests/model.tests.
-- That a saturated entry stays saturated as it's recorded again and folded.
-- That `check` notices any change to one link.
-- The size, which the C host asserts.
+- What `each_entry` and `entries` give, in what order, and that they don't fail on an undamaged tally.
+- Which entry is evicted when several tie in both severity and last time. That's compared with a plain version in tests/model.tests, as are the proved rules, before and after saturation.
+- Which flaw and slot a `Damage` names.
+- The calls from C, and the size, which the C host asserts.

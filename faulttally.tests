@@ -140,3 +140,10 @@ test "an unreadable key is reported, after the other entries" {
   expect visits == capacity - 1
   expect tally.record(boiler(:minor), :idle, 0) fails Damage { flaw: :bad_key, slot: 4 }
 }
+
+test "a fault that meets a broken link is counted in its subsystem's total" {
+  var tally = full_of(:minor)
+  tally.slots.links[slots.home_of(pack(boiler(:critical), :heating))] |= 0x80
+  expect tally.record(boiler(:critical), :heating, 300) fails Damage { flaw: :bad_link, .. }
+  expect tally.total(:boiler) == Total { occurrences: once(300), worst: :critical }
+}

@@ -149,12 +149,11 @@ export fn Tally.record(edit self, fault: Fault, phase: Phase, time: u32) -> Outc
     }
   }
 
-  // This occurrence is counted once, under its own subsystem, unless the call fails. No earlier one
-  // is lost either way.
+  // This occurrence is counted once, under its own subsystem, and no earlier one is lost, even if
+  // the call fails.
   claim every subsystem: Subsystem {
     if @is_exact(subsystem) {
-      @count_for(subsystem)
-        == (old self).count_for(subsystem) + Int(succeeds and subsystem == fault.subsystem)
+      @count_for(subsystem) == (old self).count_for(subsystem) + Int(subsystem == fault.subsystem)
     }
   }
 

@@ -11,7 +11,7 @@
 ## Rules that must always hold
 1. A serious fault is never evicted for a less serious one.
 2. Removing an entry never makes another unreachable.
-3. Every occurrence is counted, once, in its entry or in its subsystem's total.
+3. Every occurrence is counted, once, in its entry or in its subsystem's total, even if the tally is damaged.
 4. A counter at its maximum stays there, and is flagged.
 5. The whole tally fits in half a kilobyte, and needs no heap.
 6. A broken link is reported by the check, and never crashes or hangs the machine.
@@ -22,4 +22,4 @@
 - First and last are the lowest and highest times that were given, in whatever order they came. They're still updated once the count is saturated.
 - Between entries of the same severity and last time, the one with the lowest subsystem, then code, then phase is evicted.
 - Nothing clears a total, apart from starting a new tally.
-- A `record` that fails with Damage hasn't counted its occurrence, and may have left an eviction half made, with no earlier count lost. Read the tally out with `each_entry` and `total`, and start a new one.
+- A `record` that fails with Damage may have left an eviction half made, with no earlier count lost. Read the tally out with `each_entry` and `total`, and start a new one.

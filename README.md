@@ -38,7 +38,7 @@ That prints `2 stalls, from 1200 to 1950`. For a whole technician's report, buil
 
 A fault is `minor`, `serious` or `critical`. When the table is full, the least serious entry is folded into its subsystem's total, and between equals, the one that has been quiet longest. A minor entry gives way to any new fault, a serious one only to a critical fault, and a critical one never does. If no entry gives way, the new fault goes into the total itself.
 
-A count stops at 65,535, where `is_saturated()` flags it. A call fails, with `Damage`, only if something else has written over the tally's memory.
+A count stops at 65,535, where `is_saturated()` flags it. A call fails, with `Damage`, only if something else has written over the tally's memory. A `record` that fails has still counted its occurrence, in its subsystem's total, so don't repeat it.
 
 **What `check` can't see.** It doesn't look at counts, times or totals, including a total's worst severity. Of damage to a single key, it misses:
 - A change to any other valid key that's not in the table, and that could be in that slot, since its home is earlier on the same chain, or is that slot and begins the chain. The counts then belong to another fault, phase or severity. In a vacant slot, this makes up an entry.
@@ -65,7 +65,7 @@ It notices any other change to one key, and any change to one link. Changes to s
 **Whatever is in the tally's memory:**
 - A serious or critical entry stays stored, with its counts, when another fault is recorded, unless that fault is more serious still. Removing an entry leaves every other stored, with its counts. If links are broken, `get` may not find them.
 - An entry is reported as evicted only if the table was full, had none less serious, and had none as serious that had been quiet for longer. A fault is reported as folded only if the table was full, and had no entry that was minor or less serious.
-- A `record` that succeeds adds exactly one to its subsystem's entries and total taken together, and changes no other subsystem's sum. One that fails changes no sum, and nor does `remove`. This covers each subsystem that's left with no saturated counter.
+- A `record`, even one that fails, adds exactly one to its subsystem's entries and total taken together, and changes no other subsystem's sum. `remove` changes no sum. This covers each subsystem that's left with no saturated counter.
 - A total's count never goes down.
 - No call panics or loops forever, and `record` and `remove` never allocate. Only a release proves the first two, and test/hosts.sh makes one. A call from C is checked at run time, and stops if it's given a subsystem, severity or phase that doesn't exist.
 

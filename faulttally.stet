@@ -64,7 +64,8 @@ export fn Tally.new() -> Tally {
   Tally { slots: Slots.new() }
 }
 
-// Counts one occurrence. The time can be in any unit, from a clock that doesn't start over.
+// Counts one occurrence. The time can be in any unit, from a clock that doesn't start over. A call
+// that fails has counted the occurrence in its subsystem's total, so don't repeat it.
 export fn Tally.record(edit self, fault: Fault, phase: Phase, time: u32) -> Outcome fails Damage {
   spec was_sound = (old self).check() succeeds
 
@@ -161,28 +162,34 @@ export fn Tally.record(edit self, fault: Fault, phase: Phase, time: u32) -> Outc
   claim never allocates
 
   key = pack(fault, phase)
-  if @slots.find(key) is some(place) {
-    @slots.counters.add(place.slot, once(time))
-    proof slots.one_slot_changed(old @slots, @slots, place.slot)
-    return :counted
-  }
+  {
+    if @slots.find(key) is some(place) {
+      @slots.counters.add(place.slot, once(time))
+      proof slots.one_slot_changed(old @slots, @slots, place.slot)
+      return :counted
+    }
 
-  weakest = @slots.weakest()
-  if @slots.is_vacant(weakest) {
-    @slots.insert(key, once(time), weakest)
-    return :added
-  }
+    weakest = @slots.weakest()
+    if @slots.is_vacant(weakest) {
+      @slots.insert(key, once(time), weakest)
+      return :added
+    }
 
-  held = @entry_in(weakest) else fail Damage { flaw: :bad_key, slot: weakest }
-  if not may_evict(fault.severity, held.fault.severity) {
+    held = @entry_in(weakest) else fail Damage { flaw: :bad_key, slot: weakest }
+    if not may_evict(fault.severity, held.fault.severity) {
+      @slots.totals.add(fault, once(time))
+      return :folded
+    }
+
+    spare = @fold(held.fault, @slots.place_of(weakest))
+    @slots.insert(key, once(time), spare)
+    proof if was_sound { eviction_keeps_flags(old self, self, held) }
+    :replaced(held)
+  } catch damage {
+    // A total needs no links, so it can take what a damaged table can't.
     @slots.totals.add(fault, once(time))
-    return :folded
+    fail damage
   }
-
-  spare = @fold(held.fault, @slots.place_of(weakest))
-  @slots.insert(key, once(time), spare)
-  proof if was_sound { eviction_keeps_flags(old self, self, held) }
-  :replaced(held)
 }
 
 // Removes an entry, as after a repair, and returns what it had counted. Those occurrences go on

@@ -147,3 +147,36 @@ test "a fault that meets a broken link is counted in its subsystem's total" {
   expect tally.record(boiler(:critical), :heating, 300) fails Damage { flaw: :bad_link, .. }
   expect tally.total(:boiler) == Total { occurrences: once(300), worst: :critical }
 }
+
+// A steam fault whose home is the given slot, when the machine is idle.
+fn with_home(home: Slot, severity: Severity) -> Fault {
+  var fault = Fault { subsystem: :steam, code: 0, severity }
+  while slots.home_of(pack(fault, :idle)) != home { fault.code += 1 }
+  fault
+}
+
+// A full table whose quietest entry is in slot 9, with a critical one after it. The link that ends
+// their chain is broken, but both can still be found.
+fn with_broken_chain() -> Tally {
+  var tally = Tally.new()
+  for severity in [Severity.minor, :critical] { _ = tally.record(with_home(9, severity), :idle, 0) }
+  for code in 2..capacity { _ = tally.record(pump(code, :minor), :idle, 100) }
+  key = pack(with_home(9, :critical), :idle)
+  tally.slots.links[tally.slots.keys.find(key) else panic("it was recorded")] = 0x80
+  expect tally.get(with_home(9, :critical), :idle) == once(0)
+  tally
+}
+
+test "a removal from a broken chain doesn't hide the critical entry on it" {
+  var tally = with_broken_chain()
+  expect tally.remove(with_home(9, :minor), :idle) fails Damage { flaw: :bad_link, .. }
+  expect tally.get(with_home(9, :critical), :idle) == once(0)
+}
+
+test "an eviction from a broken chain doesn't hide the critical entry on it" {
+  var tally = with_broken_chain()
+  newcomer = with_home(20, :minor)
+  expect tally.get(newcomer, :idle) is none
+  expect tally.record(newcomer, :idle, 200) fails Damage { flaw: :bad_link, .. }
+  expect tally.get(with_home(9, :critical), :idle) == once(0)
+}

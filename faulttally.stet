@@ -114,6 +114,16 @@ export fn Tally.record(edit self, fault: Fault, phase: Phase, time: u32) -> Outc
     }
   }
 
+  // Even in a damaged tally, an eviction hides no other entry.
+  claim if succeeds and result is :replaced(evicted) {
+    @finds_entries_of(old self, evicted.fault, evicted.phase)
+  }
+
+  // A call that fails leaves every entry and link as it was.
+  claim if fails {
+    identical(@slots, Slots { ..old @slots, totals: @slots.totals })
+  }
+
   // A serious entry stays, with its counts, unless the new fault is more serious still.
   claim every slot, held in old @slots.keys {
     if held != pack(fault, phase)
@@ -215,6 +225,10 @@ export fn Tally.remove(edit self, fault: Fault, phase: Phase) -> Occurrences? fa
     }
   }
 
+  // Even in a damaged tally, it hides no other entry, and a call that fails changes nothing.
+  claim @finds_entries_of(old self, fault, phase)
+  claim if fails { identical(self, old self) }
+
   // Every other entry stays, with its counts.
   claim every slot, held in old @slots.keys {
     (old self).slots.is_vacant(slot)
@@ -299,6 +313,15 @@ fn Tally.entry_in(self, slot: Slot) -> Entry? {
 spec fn Tally.is_intact(self) -> Bool {
   @check() succeeds and @slots.totals.is_intact() and every key: u16 {
     if @slots.stored(key) is some(occurrences) { occurrences.count > 0 }
+  }
+}
+
+// Whether `get` finds each entry that it found in `before`, with the same counts, apart from one.
+spec fn Tally.finds_entries_of(self, before: Tally, except: Fault, except_phase: Phase) -> Bool {
+  every fault: Fault, phase: Phase {
+    if (fault, phase) != (except, except_phase) and before.get(fault, phase) returns some(was) {
+      @get(fault, phase) returns some(now) and now == was
+    }
   }
 }
 

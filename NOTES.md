@@ -10,7 +10,7 @@
 
 ## Rules that must always hold
 1. A serious fault is never evicted for a less serious one.
-2. Removing an entry never makes another unreachable.
+2. Removing an entry never makes another unreachable, even if the tally is damaged.
 3. Every occurrence is counted, once, in its entry or in its subsystem's total, even if the tally is damaged.
 4. A counter at its maximum stays there, and is flagged.
 5. The whole tally fits in half a kilobyte, and needs no heap.
@@ -22,4 +22,3 @@
 - First and last are the lowest and highest times that were given, in whatever order they came. They're still updated once the count is saturated.
 - Between entries of the same severity and last time, the one with the lowest subsystem, then code, then phase is evicted.
 - Nothing clears a total, apart from starting a new tally.
-- A `record` that fails with Damage may have left an eviction half made, with no earlier count lost. Read the tally out with `each_entry` and `total`, and start a new one.

@@ -203,7 +203,7 @@ export fn Tally.record(edit self, fault: Fault, phase: Phase, time: u32) -> Outc
 }
 
 // Removes an entry, as after a repair, and returns what it had counted. Those occurrences go on
-// counting in its subsystem's total.
+// counting in its subsystem's total. No entry is removed from a tally that fails its check.
 export fn Tally.remove(edit self, fault: Fault, phase: Phase) -> Occurrences? fails Damage {
   // The entry goes, and every other is found as it was.
   claim if (old self).check() succeeds {
@@ -298,8 +298,12 @@ table may_evict(newcomer: Severity, held: Severity) -> Bool {
 
 // Moves an entry's occurrences to its subsystem's total, and returns the slot that this frees.
 fn Tally.fold(edit self, fault: Fault, place: Place) -> Slot fails Damage {
-  @slots.totals.add(fault, @slots.counters.get(place.slot))
-  @slots.remove(place)
+  proved require not @slots.is_vacant(place.slot) and @slots.is_place(place)
+
+  occurrences = @slots.counters.get(place.slot)
+  freed = @slots.remove(place)
+  @slots.totals.add(fault, occurrences)
+  freed
 }
 
 fn Tally.entry_in(self, slot: Slot) -> Entry? {

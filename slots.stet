@@ -174,39 +174,47 @@ pub fn Slots.insert(edit self, key: u16, occurrences: Occurrences, spare: Slot) 
   proof one_slot_changed(old self, self, slot)
 }
 
-// Removes the key that `find` found, and returns the slot that ends up vacant.
+// Removes the key that `find` found, and returns the slot that ends up vacant. A table that fails
+// its check is left as it was.
 //
 // A key further down the chain may have the emptied slot as its home, so it wouldn't do to link
 // around it. The chain is cut there instead, and each later key moves into the hole if that's its
 // home, or else is linked in after its home again. A key's home comes before it on the chain, so by
 // then that home has been dealt with.
 pub fn Slots.remove(edit self, place: Place) -> Slot fails Damage {
-  spec was_sound =
-    (old self).is_sound() and not (old self).is_vacant(place.slot) and (old self).is_place(place)
+  proved require not @is_vacant(place.slot) and @is_place(place)
 
-  claim if succeeds { @is_vacant(result) }
+  claim succeeds == (old self).is_sound()
+  claim if fails { identical(self, old self) }
 
-  // Every other entry stays in the table with its counts, even if a damaged link stops the work.
-  claim @has_entries_of(old self, place.slot)
-
-  claim every subsystem: Subsystem {
-    @count_for(subsystem)
-      == (old self).count_for(subsystem) - (old self).share_of(place.slot, subsystem)
-  }
-
-  // A sound table stays sound, so a search still finds every other entry.
-  claim if was_sound { succeeds and @is_sound() }
-  claim if was_sound {
+  // The table stays sound, so a search still finds every other entry.
+  claim if succeeds { @is_sound() and @is_vacant(result) }
+  claim if succeeds {
     every key: u16 {
       @stored(key) == if key == old @keys[place.slot] { none } else { (old self).stored(key) }
     }
   }
 
-  // No key is added, and the removed one is gone.
-  claim every slot in 0..capacity {
-    @is_vacant(slot)
-      or any was in 0..capacity { was != place.slot and old @keys[was] == @keys[slot] }
+  // Every other entry stays in the table with its counts.
+  claim @has_entries_of(old self, place.slot)
+
+  claim if succeeds {
+    every subsystem: Subsystem {
+      @count_for(subsystem)
+        == (old self).count_for(subsystem) - (old self).share_of(place.slot, subsystem)
+    }
   }
+
+  // No key is added, and the removed one is gone.
+  claim if succeeds {
+    every slot in 0..capacity {
+      @is_vacant(slot)
+        or any was in 0..capacity { was != place.slot and old @keys[was] == @keys[slot] }
+    }
+  }
+
+  // Damage that turned up after the cut would strand the entries that were still waiting.
+  @check()
 
   if place.previous is some(previous) { @links[previous] = end_of_chain }
   spec parted = self
@@ -215,35 +223,31 @@ pub fn Slots.remove(edit self, place: Place) -> Slot fails Damage {
   proof one_slot_changed(old self, self, hole)
 
   var rest = @cut_after(hole)
-  proof if was_sound { began_removal(old self, parted, self, place, rest) }
+  proof began_removal(old self, parted, self, place, rest)
   for step in 0..capacity {
     // Fewer entries are waiting after each pass, so the loop doesn't run out.
-    invariant if was_sound {
-      @is_mending(hole, rest)
-        and if rest is some(first) {
-          distance_of(@links, first) + step < capacity - 1
-        } else {
-          step < capacity
-        }
+    invariant @is_mending(hole, rest)
+    invariant if rest is some(first) {
+      distance_of(@links, first) + step < capacity - 1
+    } else {
+      step < capacity
     }
 
-    // Even in a damaged table, the hole stays empty and no other entry is lost.
-    invariant @is_vacant(hole)
     invariant @has_entries_of(old self, place.slot)
 
     slot = rest else return hole
     spec uncut = self
     rest = @cut_after(slot)
-    proof if was_sound { took_first(uncut, self, hole, slot, rest) }
+    proof took_first(uncut, self, hole, slot, rest)
     spec cut = self
     home = home_of(@keys[slot])
     if home == hole {
       @move_entry(slot, hole)
-      proof if was_sound { moved_home(cut, self, hole, slot, rest) }
+      proof moved_home(cut, self, hole, slot, rest)
       hole = slot
     } else {
       @link_after(home, slot)
-      proof if was_sound { relinked(cut, self, hole, slot, rest) }
+      proof relinked(cut, self, hole, slot, rest)
     }
   }
 
@@ -388,7 +392,7 @@ spec fn Slots.is_alone(self, slot: Slot) -> Bool {
 }
 
 // Whether a place's previous slot links to it, or else it has none and is its key's home.
-spec fn Slots.is_place(self, place: Place) -> Bool {
+pub spec fn Slots.is_place(self, place: Place) -> Bool {
   if place.previous is some(previous) {
     next_of(@links, previous) == place.slot
   } else {

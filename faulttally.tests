@@ -180,3 +180,25 @@ test "an eviction from a broken chain doesn't hide the critical entry on it" {
   expect tally.record(newcomer, :idle, 200) fails Damage { flaw: :bad_link, .. }
   expect tally.get(with_home(9, :critical), :idle) == once(0)
 }
+
+test "a new entry doesn't hide a critical one that lies beyond a zeroed key" {
+  // The chain is 9, 1, 0, and slot 1 is the first that looks vacant.
+  var tally = Tally.new()
+  for severity in [Severity.minor, :critical, :serious] {
+    _ = tally.record(with_home(9, severity), :idle, 0)
+  }
+
+  tally.slots.keys[1] = 0
+  expect tally.get(with_home(9, :critical), :idle) == once(0)
+  expect tally.record(with_home(0, :minor), :idle, 1) fails Damage { flaw: :stray_link, .. }
+  expect tally.get(with_home(9, :critical), :idle) == once(0)
+}
+
+test "a fault whose entry was cut off doesn't quietly start a second one" {
+  var tally = Tally.new()
+  for severity in [Severity.minor, :critical] { _ = tally.record(with_home(9, severity), :idle, 0) }
+  tally.slots.links[9] = 0
+  expect tally.record(with_home(9, :critical), :idle, 1) fails Damage { flaw: :unreachable, .. }
+  expect tally.entries().size == 2
+  expect tally.total(:steam) == Total { occurrences: once(1), worst: :critical }
+}

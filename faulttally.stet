@@ -44,6 +44,11 @@ pub type Tally { slots: Slots }
   claim every pub method {
     if (old self).check() succeeds { @check() succeeds }
   }
+  // One that doesn't keeps its keys and links, so no call makes the damage worse.
+  claim every pub method {
+    (old self).check() succeeds
+      or (@slots.keys == old @slots.keys and @slots.links == old @slots.links)
+  }
   // No call damages a tally, so the claims about an intact one cover any sequence of calls.
   claim every pub method {
     if (old self).is_intact() { @is_intact() }
@@ -114,7 +119,8 @@ export fn Tally.record(edit self, fault: Fault, phase: Phase, time: u32) -> Outc
     }
   }
 
-  // Even in a damaged tally, an eviction hides no other entry.
+  // Even in a damaged tally, a new entry hides no other, apart from one that it evicts.
+  claim if succeeds and result is :added { @finds_entries_of(old self, fault, phase) }
   claim if succeeds and result is :replaced(evicted) {
     @finds_entries_of(old self, evicted.fault, evicted.phase)
   }

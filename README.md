@@ -40,7 +40,7 @@ A fault is `minor`, `serious` or `critical`. When the table is full, the least s
 
 A count stops at 65,535, where `is_saturated()` flags it.
 
-**Damage.** A call fails, with `Damage`, only if something else has written over the tally's memory. A `record` that fails has still counted its occurrence, in its subsystem's total, so don't repeat it. Nothing is removed or evicted from a tally that fails `check`, so once it's full, even a critical fault gets no new entry. After any `Damage`, read the tally out with `each_entry` and `total`, and start a new one.
+**Damage.** A call fails, with `Damage`, only if something else has written over the tally's memory. A `record` that fails has still counted its occurrence, in its subsystem's total, so don't repeat it. A tally that fails `check` neither gains nor loses entries, so even a new critical fault only goes into a total. `get` may answer none for an entry that a broken link has cut off. After any `Damage`, read the tally out with `each_entry` and `total`, and start a new one.
 
 **What `check` can't see.** It doesn't look at counts, times or totals, including a total's worst severity. Of damage to a single key, it misses:
 - A change to any other valid key that's not in the table, and that could be in that slot, since its home is earlier on the same chain, or is that slot and begins the chain. The counts then belong to another fault, phase or severity. In a vacant slot, this makes up an entry.
@@ -50,7 +50,7 @@ It notices any other change to one key, and any change to one link. Changes to s
 
 **From C,** build with `stet release faulttally.stet --lib c --freestanding -o dist/c`. hosts/c/firmware.c shows the calls, and test/hosts.sh how to link. On x86-64 the library has about 13 KB of code, and its own frames take under 500 bytes of stack. Stet can't yet build for a microcontroller, or any 32-bit processor.
 
-**Speed.** On a full table and an x86-64 server, bench/main.stet records a repeat in about 20 ns, and a fault that's folded in 50 ns. One that evicts takes about 1 µs, since it checks the links first.
+**Speed.** On a full table and an x86-64 server, bench/main.stet records a repeat in about 20 ns, and a fault that's folded in 50 ns. A call that adds, evicts or removes an entry checks the links first, so an eviction takes about 1 µs.
 
 ## What's proved
 **For any sequence of calls on a new tally,** as long as nothing else writes over its memory:
@@ -66,7 +66,8 @@ It notices any other change to one key, and any change to one link. Changes to s
 
 **Whatever is in the tally's memory:**
 - A serious or critical entry stays stored, with its counts, when another fault is recorded, unless that fault is more serious still. Removing an entry leaves every other stored, with its counts. If the tally is damaged, `get` may not find them.
-- After a removal or an eviction, `get` finds every other entry that it found before, with the same counts. A call that fails changes no entry or link.
+- After an entry is added, evicted or removed, `get` finds every other entry that it found before, with the same counts.
+- A call that fails changes no entry, and no call changes the keys or links of a tally that fails `check`.
 - An entry is reported as evicted only if the table was full, had none less serious, and had none as serious that had been quiet for longer. A fault is reported as folded only if the table was full, and had no entry that was minor or less serious.
 - A `record`, even one that fails, adds exactly one to its subsystem's entries and total taken together, and changes no other subsystem's sum. `remove` changes no sum. This covers each subsystem that's left with no saturated counter.
 - A total's count never goes down.

@@ -187,6 +187,8 @@ export fn Tally.record(edit self, fault: Fault, phase: Phase, time: u32) -> Outc
 
     weakest = @slots.weakest()
     if @slots.is_vacant(weakest) {
+      // In a damaged table, the slot may be part of a chain, or the search may have missed the key.
+      @check()
       @slots.insert(key, once(time), weakest)
       return :added
     }
@@ -199,7 +201,7 @@ export fn Tally.record(edit self, fault: Fault, phase: Phase, time: u32) -> Outc
 
     spare = @fold(held.fault, @slots.place_of(weakest))
     @slots.insert(key, once(time), spare)
-    proof if was_sound { eviction_keeps_flags(old self, self, held) }
+    proof eviction_keeps_flags(old self, self, held)
     :replaced(held)
   } catch damage {
     // A total needs no links, so it can take what a damaged table can't.

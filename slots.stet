@@ -152,7 +152,7 @@ pub fn Slots.weakest(self) -> Slot {
 
 // Adds a key that isn't in the table. `spare` is a vacant slot, for when its home is taken.
 pub fn Slots.insert(edit self, key: u16, occurrences: Occurrences, spare: Slot) {
-  proved require @is_vacant(spare)
+  proved require @is_sound() and @is_vacant(spare)
 
   claim every subsystem: Subsystem {
     @count_for(subsystem)
@@ -160,7 +160,7 @@ pub fn Slots.insert(edit self, key: u16, occurrences: Occurrences, spare: Slot) 
         + if is_key_of(key, subsystem) { Int(occurrences.count) } else { 0 }
   }
 
-  claim if (old self).is_sound() and level_of(key) > 0 and (old self).stored(key) is none {
+  claim if level_of(key) > 0 and (old self).stored(key) is none {
     @is_sound() and every other: u16 {
       @stored(other) == if other == key { occurrences } else { (old self).stored(other) }
     }

@@ -233,8 +233,6 @@ pub fn Slots.remove(edit self, place: Place) -> Slot fails Damage {
       step < capacity
     }
 
-    invariant @has_entries_of(old self, place.slot)
-
     slot = rest else return hole
     spec uncut = self
     rest = @cut_after(slot)

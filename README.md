@@ -14,7 +14,7 @@ const stalled = Fault { subsystem: :pump, code: 2, severity: :serious }
 
 fn main() {
   var tally = Tally.new()
-  _ = tally.record(stalled, :extraction, 1200)  // The time is a u32, in any unit.
+  _ = tally.record(stalled, :extraction, 1200)  // The time is a u32, such as seconds.
   _ = tally.record(stalled, :extraction, 1950)
 
   if tally.get(stalled, :extraction) is some(seen) {
@@ -39,6 +39,8 @@ That prints `2 stalls, from 1200 to 1950`. For a whole technician's report, buil
 A fault is `minor`, `serious` or `critical`. When the table is full, the least serious entry is folded into its subsystem's total, and between equals, the one that has been quiet longest. A minor entry gives way to any new fault, a serious one only to a critical fault, and a critical one never does. If no entry gives way, the new fault goes into the total itself.
 
 A count stops at 65,535, where `is_saturated()` flags it.
+
+Times can be in any unit, but the clock mustn't wrap or start over, or old entries will look newer than fresh ones. Milliseconds wrap in 49 days.
 
 **Damage.** A call fails, with `Damage`, only if something else has written over the tally's memory. A `record` that fails has still counted its occurrence, in its subsystem's total, so don't repeat it. A tally that fails `check` neither gains nor loses entries, so even a new critical fault only goes into a total. `get` may answer none for an entry that a broken link has cut off. After any `Damage`, read the tally out with `each_entry` and `total`, and start a new one.
 
@@ -73,10 +75,10 @@ It notices any other change to one key, and any change to one link. Changes to s
 - A total's count never goes down.
 - No call panics or loops forever, and `record` and `remove` never allocate. Only a release proves the first two, and test/hosts.sh makes one. A call from C is checked at run time, and stops if it's given a subsystem, severity or phase that doesn't exist.
 
-The claims are in faulttally.stet, and those on what `check` notices are in proofs/checking.stet. Each is about one call at a time, so firmware mustn't let an interrupt or a thread use a tally during another call that changes it.
+The claims are in faulttally.stet, and those on what `check` notices are in proofs/checking.stet. Each is about one call at a time, so `record` and `remove` mustn't overlap any other call on the same tally, even one that only reads. If an interrupt, a thread or a `visit` in C changes the tally during `each_entry`, entries can be skipped or repeated.
 
 ## What's only tested
 - What `each_entry` and `entries` give, in what order, and that they don't fail on an undamaged tally.
 - Which entry is evicted when several tie in both severity and last time. That's compared with a plain version in tests/model.tests, as are the proved rules, before and after saturation.
-- Which flaw and slot a `Damage` names.
+- Which flaw and slot a `Damage` names, and the times and severity that a failed `record` leaves in its total.
 - The calls from C, and the size, which the C host asserts.

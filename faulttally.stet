@@ -271,7 +271,8 @@ export fn Tally.get(self, fault: Fault, phase: Phase) -> Occurrences? fails Dama
 export fn Tally.total(self, subsystem: Subsystem) -> Total? { @slots.totals.get(subsystem) }
 
 // Calls `visit` with each entry, in no particular order. It follows no links, so it can read out a
-// damaged tally. If a key can't be read, it fails after visiting all the others.
+// damaged tally. If a key can't be read, it fails after visiting all the others. In C, `visit`
+// mustn't change the tally.
 export fn Tally.each_entry(self, visit: fn(Entry)) fails Damage {
   var unreadable: Slot? = none
   for slot in 0..capacity {

@@ -270,6 +270,21 @@ export fn Tally.get(self, fault: Fault, phase: Phase) -> Occurrences? fails Dama
 // A subsystem's occurrences that no entry holds, or none if there haven't been any.
 export fn Tally.total(self, subsystem: Subsystem) -> Total? { @slots.totals.get(subsystem) }
 
+// The highest last time of any entry or total, or none if there are neither. It follows no links,
+// so it works on a damaged tally.
+export fn Tally.latest_time(self) -> u32? {
+  var latest: u32? = none
+  for slot in 0..capacity {
+    if @entry_in(slot) is some(entry) { latest = max(latest else 0, entry.occurrences.last) }
+  }
+
+  for subsystem in Subsystem.all {
+    if @total(subsystem) is some(total) { latest = max(latest else 0, total.occurrences.last) }
+  }
+
+  latest
+}
+
 // Calls `visit` with each entry, in no particular order. It follows no links, so it can read out a
 // damaged tally. If a key can't be read, it fails after visiting all the others. In C, `visit`
 // mustn't change the tally.

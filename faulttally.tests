@@ -123,6 +123,25 @@ test "entries are listed by severity, and then with the latest first" {
   expect tally.entries().map(entry => Int(entry.fault.code)) == [1, 3, 0, 2]
 }
 
+test "the latest time is the highest of any entry or total" {
+  var tally = Tally.new()
+  expect tally.latest_time() is none
+  _ = tally.record(pump(1, :minor), :idle, 0)
+  expect tally.latest_time() == 0
+  for time in [90, 20] { _ = tally.record(boiler(:minor), :idle, u32(time)) }
+  expect tally.latest_time() == 90
+  _ = tally.remove(boiler(:minor), :idle)
+  expect tally.latest_time() == 90
+  _ = tally.record(pump(1, :minor), :idle, 0xffff_ffff)
+  expect tally.latest_time() == 0xffff_ffff
+}
+
+test "a tally with broken links still gives its latest time" {
+  var tally = full_of(:minor)
+  tally.slots.links.fill(0xff)
+  expect tally.latest_time() == 131
+}
+
 test "a tally with broken links fails its check, and can still be read out" {
   var tally = full_of(:minor)
   expect tally.check() succeeds

@@ -32,6 +32,11 @@ pub fn Totals.add(edit self, fault: Fault, occurrences: Occurrences) {
   @severities[at] |= bit_for(fault.severity)
 }
 
+// Takes in another total of the same subsystem.
+pub fn Totals.combine(edit self, subsystem: Subsystem, more: Total) {
+  @add(Fault { subsystem, code: 0, severity: more.worst }, more.occurrences)
+}
+
 pub fn Totals.get(self, subsystem: Subsystem) -> Total? {
   at = Int(subsystem)
   occurrences = @counters.get(at)

@@ -1,0 +1,51 @@
+// The firmware's two lasting areas: which has the newest save, and where the next one goes.
+
+import ./saves { AreaBytes, encode, is_whole, last_at, matches, number_of }
+import ./slots { Slots }
+
+pub type Area = a | b
+
+pub type AreaState =
+  | good     // It holds a whole save.
+  | blank    // Its bytes are all 0, or all 255.
+  | spoiled  // It holds anything else.
+
+// What the firmware has to write, from the first byte to the last, and where.
+pub data Save { area: Area, bytes: AreaBytes }
+
+pub fn state_of(bytes: AreaBytes) -> AreaState {
+  if is_whole(bytes) { return :good }
+  if bytes.all(byte => byte == 0) or bytes.all(byte => byte == 255) { :blank } else { :spoiled }
+}
+
+// The area that has the newest good save, if either is good.
+pub fn newest(a: AreaBytes, b: AreaBytes) -> Area? {
+  match (is_whole(a), is_whole(b)) {
+    (true, true) => if is_later(number_of(b), number_of(a)) { :b } else { :a }
+    (true, false) => :a
+    (false, true) => :b
+    (false, false) => none
+  }
+}
+
+// Saves' numbers wrap around, so the later is the one that's ahead by less than half the circle.
+fn is_later(number: u32, other: u32) -> Bool { 0 < number -% other < 0x8000_0000 }
+
+// Returns none if the newest good save already has the table's entries and totals.
+pub fn next_save(slots: Slots, a: AreaBytes, b: AreaBytes) -> Save? {
+  if newest(a, b) == :a { save_to(:b, b, a, slots) } else { save_to(:a, a, b, slots) }
+}
+
+// `target` is what's in that area now, and `kept` is what's in the other.
+fn save_to(area: Area, target: AreaBytes, kept: AreaBytes, slots: Slots) -> Save? {
+  if is_whole(kept) and matches(kept, slots) { return none }
+
+  // It counts on even from a spoiled area, which may only have been misread this once.
+  Save { area, bytes: encode(slots, number_of(kept) +% 1, stamp_over(target)) }
+}
+
+// A save begins and ends with its stamp. This one is neither the area's last byte nor an erased
+// one, so the two ends differ until the write is finished. A checksum alone might miss that.
+fn stamp_over(target: AreaBytes) -> u8 {
+  if target[last_at] == 1 { 2 } else { 1 }
+}

@@ -1,0 +1,68 @@
+import ./counters { once }
+import ./saves { area_size }
+
+const erased: AreaBytes = [255; area_size]
+const zeroed: AreaBytes = [0; area_size]
+
+fn numbered(number: u32) -> AreaBytes { encode(Slots.new(), number, 1) }
+
+fn with_byte(take bytes: AreaBytes, at: Size, byte: u8) -> AreaBytes {
+  bytes[at] = byte
+  bytes
+}
+
+// The save of a table that has changed since either area was written.
+fn save_over(a: AreaBytes, b: AreaBytes) -> Save {
+  var slots = Slots.new()
+  slots.insert(0x4000, once(5), 0)
+  next_save(slots, a, b) else panic("there's something to write")
+}
+
+test state_of {
+  erased                       => :blank
+  zeroed                       => :blank
+  numbered(0)                  => :good
+  with_byte(erased, 511, 0)    => :spoiled
+  with_byte(zeroed, 0, 255)    => :spoiled
+  with_byte(numbered(0), 9, 1) => :spoiled
+}
+
+test newest {
+  erased, zeroed                     => none
+  numbered(5), erased                => :a
+  zeroed, numbered(5)                => :b
+  numbered(5), numbered(6)           => :b
+  numbered(7), numbered(6)           => :a
+  numbered(6), numbered(6)           => :a
+  numbered(6), numbered(70_000)      => :b
+  numbered(0xffff_ffff), numbered(0) => :b
+  numbered(0), numbered(0xffff_ffff) => :a
+}
+
+test "a save goes beside the newest, and takes over from it, however many there have been" {
+  number = u32(each(0, 0xff, 0xffff, 0x7fff_ffff, 0xffff_ffff))
+  (older, newer) = (numbered(number -% 1), numbered(number))
+  (to_a, to_b) = (save_over(older, newer), save_over(newer, older))
+  expect to_a.area == :a and newest(to_a.bytes, newer) == :a
+  expect to_b.area == :b and newest(newer, to_b.bytes) == :b
+  expect save_over(newer, newer).area == :b
+}
+
+test "there's nothing to write only if it's the newest save that matches" {
+  empty = Slots.new()
+  expect next_save(empty, zeroed, zeroed)?.area == :a
+  expect next_save(empty, numbered(1), zeroed) is none
+  expect next_save(empty, erased, numbered(1)) is none
+  expect next_save(empty, numbered(1), save_over(numbered(1), zeroed).bytes)?.area == :a
+}
+
+test "a save that was made while the other area was misread is still the newest" {
+  b = numbered(900)
+  expect newest(save_over(erased, with_byte(b, 100, 1)).bytes, b) == :a
+}
+
+test "an unfinished save's ends differ, whatever it's written over" {
+  last = u8(each(0..=255))
+  stamp = save_over(with_byte(erased, last_at, last), erased).bytes[0]
+  expect stamp != last and stamp != 0 and stamp != 255
+}

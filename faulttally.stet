@@ -177,37 +177,7 @@ export fn Tally.record(edit self, fault: Fault, phase: Phase, time: u32) -> Outc
   claim @totals_only_grew(old self)
   claim never allocates
 
-  key = pack(fault, phase)
-  {
-    if @slots.find(key) is some(place) {
-      @slots.counters.add(place.slot, once(time))
-      proof slots.one_slot_changed(old @slots, @slots, place.slot)
-      return :counted
-    }
-
-    weakest = @slots.weakest()
-    if @slots.is_vacant(weakest) {
-      // In a damaged table, the slot may be part of a chain, or the search may have missed the key.
-      @check()
-      @slots.insert(key, once(time), weakest)
-      return :added
-    }
-
-    held = @entry_in(weakest) else fail Damage { flaw: :bad_key, slot: weakest }
-    if not may_evict(fault.severity, held.fault.severity) {
-      @slots.totals.add(fault, once(time))
-      return :folded
-    }
-
-    spare = @fold(held.fault, @slots.place_of(weakest))
-    @slots.insert(key, once(time), spare)
-    proof eviction_keeps_flags(old self, self, held)
-    :replaced(held)
-  } catch damage {
-    // A total needs no links, so it can take what a damaged table can't.
-    @slots.totals.add(fault, once(time))
-    fail damage
-  }
+  @add(fault, phase, once(time))
 }
 
 // Removes an entry, as after a repair, and returns what it had counted. Those occurrences go on
@@ -311,6 +281,42 @@ pub fn Tally.entries(self) -> List<Entry> fails Damage {
 // checksum. It doesn't look at counts, times or totals, and it misses a key that was changed to one
 // that could be in that slot, or zeroed in a slot with no links.
 export fn Tally.check(self) fails Damage { @slots.check() }
+
+// Counts some occurrences of one combination, all in the same entry or total.
+inline fn Tally.add(edit self, fault: Fault, phase: Phase, occurrences: Occurrences) -> Outcome
+    fails Damage {
+  key = pack(fault, phase)
+  {
+    if @slots.find(key) is some(place) {
+      @slots.counters.add(place.slot, occurrences)
+      proof slots.one_slot_changed(old @slots, @slots, place.slot)
+      return :counted
+    }
+
+    weakest = @slots.weakest()
+    if @slots.is_vacant(weakest) {
+      // In a damaged table, the slot may be part of a chain, or the search may have missed the key.
+      @check()
+      @slots.insert(key, occurrences, weakest)
+      return :added
+    }
+
+    held = @entry_in(weakest) else fail Damage { flaw: :bad_key, slot: weakest }
+    if not may_evict(fault.severity, held.fault.severity) {
+      @slots.totals.add(fault, occurrences)
+      return :folded
+    }
+
+    spare = @fold(held.fault, @slots.place_of(weakest))
+    @slots.insert(key, occurrences, spare)
+    proof eviction_keeps_flags(old self, self, held)
+    :replaced(held)
+  } catch damage {
+    // A total needs no links, so it can take what a damaged table can't.
+    @slots.totals.add(fault, occurrences)
+    fail damage
+  }
+}
 
 // Minor faults take turns, so that the table stays current. Among worse ones the earlier stays,
 // since it often explains those that follow.

@@ -11,19 +11,30 @@ pub module
 must not panic
 must terminate
 
+part restoring
+
+import ./areas { newest, next_save, state_of }
 import ./counters { is_sum, once }
 import ./fault as faults { pack, unpack }
+import ./saves { decode }
 import ./slots { Place, Slots }
 import ./totals { has_absorbed }
 
 // How many entries a tally holds.
 pub const capacity = slots.capacity
 
+// How many bytes each of the two lasting areas has.
+pub const area_size = saves.area_size
+
+pub type Area = areas.Area
+pub type AreaBytes = saves.AreaBytes
+pub type AreaState = areas.AreaState
 pub type Damage = slots.Damage
 pub type Fault = faults.Fault
 pub type Flaw = slots.Flaw
 pub type Occurrences = counters.Occurrences
 pub type Phase = faults.Phase
+pub type Save = areas.Save
 pub type Severity = faults.Severity
 pub type Slot = slots.Slot
 pub type Subsystem = faults.Subsystem
@@ -37,6 +48,14 @@ pub type Outcome =
   | added            // In a new entry.
   | replaced(Entry)  // In a new entry, after this one was folded into its total to make room.
   | folded           // In its subsystem's total, since no entry could be evicted for it.
+
+// What a restore found in each area, and which one's save it took in.
+pub data Restored { a: AreaState, b: AreaState, used: Area? }
+
+// A tally is restored once, before it's ever saved.
+pub type OutOfTurn =
+  | not_restored      // Saving now would bury the history.
+  | already_restored  // Restoring again would double it.
 
 // It takes 512 bytes, and holds no pointers.
 pub type Tally { slots: Slots }
@@ -281,6 +300,31 @@ pub fn Tally.entries(self) -> List<Entry> fails Damage {
 // checksum. It doesn't look at counts, times or totals, and it misses a key that was changed to one
 // that could be in that slot, or zeroed in a slot with no links.
 export fn Tally.check(self) fails Damage { @slots.check() }
+
+// Takes in the newest good save, if there is one, and keeps what has been recorded so far.
+export fn Tally.restore(edit self, a: AreaBytes, b: AreaBytes) -> Restored
+    fails Damage | OutOfTurn {
+  @check()
+  if @slots.is_restored() { fail OutOfTurn.already_restored }
+
+  used = newest(a, b)
+  match used {
+    some(:a) => @start_from(a)
+    some(:b) => @start_from(b)
+    none => {}
+  }
+
+  @slots.mark_restored()
+  Restored { a: state_of(a), b: state_of(b), used }
+}
+
+// Returns what to write and where, or none if the newest good save is up to date. `a` and `b` have
+// to be what the areas hold now, and not copies from before the last write.
+export fn Tally.save(self, a: AreaBytes, b: AreaBytes) -> Save? fails Damage | OutOfTurn {
+  @check()
+  if not @slots.is_restored() { fail OutOfTurn.not_restored }
+  next_save(@slots, a, b)
+}
 
 // Counts some occurrences of one combination, all in the same entry or total.
 inline fn Tally.add(edit self, fault: Fault, phase: Phase, occurrences: Occurrences) -> Outcome

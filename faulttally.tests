@@ -221,3 +221,59 @@ test "a fault whose entry was cut off doesn't quietly start a second one" {
   expect tally.entries().size == 2
   expect tally.total(:steam) == Total { occurrences: once(1), worst: :critical }
 }
+
+const erased: AreaBytes = [255; area_size]
+
+fn first_save(take tally: Tally) -> AreaBytes {
+  _ = tally.restore(erased, erased)
+  tally.save(erased, erased)?.bytes else panic("there's something to write")
+}
+
+test "a damaged tally is neither saved nor restored into, but a new one can be" {
+  var tally = Tally.new()
+  for time in [1200, 1950, 2000, 500] {
+    _ = tally.record(pump(2, :serious), :extraction, u32(time))
+  }
+
+  a = first_save(tally)
+
+  // Either way, one of the two calls is out of turn as well.
+  if each(true, false) { _ = tally.restore(erased, erased) }
+  tally.slots.links[3] = 0x80
+  before = tally
+  expect tally.save(a, erased) fails Damage { flaw: :bad_link, slot: 3 }
+  expect tally.restore(a, erased) fails Damage { flaw: :bad_link, slot: 3 }
+  expect tally == before
+
+  tally = Tally.new()
+  _ = tally.restore(a, erased)
+  expect tally.get(pump(2, :serious), :extraction)
+    == Occurrences { count: 4, first: 500, last: 2000 }
+  expect tally.check() succeeds
+}
+
+test "damage that the check can't see doesn't spoil the save" {
+  var tally = full_of(:minor), restarted = Tally.new()
+  tally.slots.counters.counts[4] = 0
+  tally.slots.counters.firsts[5] = 0xffff_ffff
+  tally.slots.totals.severities.fill(0xff)
+  tally.slots.totals.counters.counts[0] = 1
+  a = first_save(tally)
+  expect restarted.restore(a, erased).used == :a
+  expect restarted.entries() == tally.entries().filter(entry => entry.occurrences.count > 0)
+  expect restarted.total(:boiler) == tally.total(:boiler)
+
+  // Nor does it wear the storage out.
+  _ = tally.restore(erased, erased)
+  expect tally.save(a, erased) is none
+}
+
+test "one flipped bit lets no call through out of turn" {
+  var tally = Tally.new()
+  bit = u8(1) << each(0..8)
+  tally.slots.restored_bits ^= bit
+  expect tally.save(erased, erased) fails OutOfTurn.not_restored
+  expect tally.restore(erased, erased) succeeds
+  tally.slots.restored_bits ^= bit
+  expect tally.restore(erased, erased) fails OutOfTurn.already_restored
+}

@@ -17,7 +17,7 @@ const slot_bits = 5
 // How many entries a tally holds. Each takes 13 bytes.
 export const capacity = 1 << slot_bits
 
-const vacant: u16 = 0
+pub const vacant: u16 = 0
 const end_of_chain: u8 = 0
 
 pub type Slot = Int where 0 <= it < capacity
@@ -49,6 +49,9 @@ pub data Slots {
   // What has overflowed the table. A large record is padded to a multiple of 64 bytes, so the
   // totals have to be inside this one: beside it, they'd take a tally from 512 bytes to 576.
   totals: Totals,
+
+  // Whether the tally has been restored, eight times over. It's here for the same reason.
+  restored_bits: u8,
 }
 
 // Where a key is, and the slot that links to it. A key in its home slot always begins a chain.
@@ -62,8 +65,14 @@ pub fn Slots.new() -> Slots {
     keys: [vacant; capacity],
     links: [end_of_chain; capacity],
     totals: Totals.new(),
+    restored_bits: 0,
   }
 }
+
+// The check doesn't cover these bits, so they vote, or one flip could bury or double the history.
+pub fn Slots.is_restored(self) -> Bool { @restored_bits.count_ones() > 4 }
+
+pub fn Slots.mark_restored(edit self) { @restored_bits = 0xff }
 
 // Fibonacci hashing, which scatters neighboring codes and phases.
 pub fn home_of(key: u16) -> Slot { Int((u32(key) *% 0x9e37_79b1) >> (32 - slot_bits)) }

@@ -1,0 +1,25 @@
+// The firmware's side of saving, for the tests to share.
+import faulttally { AreaBytes, Save, Subsystem, Tally, area_size, Area }
+
+pub data Storage { a: AreaBytes = [255; area_size], b: AreaBytes = [0; area_size] }
+
+// The power fails once `size` bytes have been written.
+pub fn Storage.write(edit self, save: Save, size: Size = area_size, erased_to: u8? = none) {
+  edit area = if save.area == :a { @a } else { @b }
+  if erased_to is some(byte) { area.fill(byte) }
+  area[..size].copy_from(save.bytes[..size])
+}
+
+// Writes a whole save, and returns where, or none if there was nothing to write.
+pub fn Storage.save(edit self, tally: Tally) -> Area? {
+  save = try tally.save(@a, @b)
+  @write(save)
+  save.area
+}
+
+pub fn have_same_contents(one: Tally, other: Tally) -> Bool {
+  entries = one.entries()
+  entries.size == other.entries().size
+    and entries.all(entry => other.get(entry.fault, entry.phase) == entry.occurrences)
+    and Subsystem.all.all(subsystem => one.total(subsystem) == other.total(subsystem))
+}

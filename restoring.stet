@@ -4,7 +4,8 @@ part of faulttally
 
 // Swaps a save's table in for the tally's own, and then adds back all that was in that.
 fn Tally.start_from(edit self, save: AreaBytes) fails Damage {
-  var waiting = replace(edit @slots, decode(save))
+  var waiting = copy @slots  // With `replace`, the stack would hold a third table.
+  @slots = decode(save)
   @combine_totals(waiting)
   @combine_entries(edit waiting)
   for _ in 0..capacity { @take_in(edit waiting, next_arrival(waiting)) }

@@ -1,6 +1,7 @@
 // Compares the tally with a plain version, which keeps every occurrence in lists.
 import faulttally { Entry, Fault, Occurrences, Outcome, Phase, Severity, Subsystem, Tally, Total }
 import random
+import ./storage { Storage }
 
 // Occurrences that all came at one time. Nothing limits the count.
 data Burst { time: u32, count: Int }
@@ -41,7 +42,10 @@ fn Model.record(edit self, fault: Fault, phase: Phase, burst: Burst) -> Outcome 
     return :counted
   }
 
-  newcomer = History { fault, phase, bursts: [burst] }
+  @admit(History { fault, phase, bursts: [burst] })
+}
+
+fn Model.admit(edit self, newcomer: History) -> Outcome {
   if @kept.size < 32 {
     @kept.push(newcomer)
     return :added
@@ -49,7 +53,7 @@ fn Model.record(edit self, fault: Fault, phase: Phase, burst: Burst) -> Outcome 
 
   at = @kept.find_min_by(history => history.worth()) else panic("the model is full")
   held = @kept[at].fault.severity
-  if held == :minor or Int(held) < Int(fault.severity) {
+  if held == :minor or Int(held) < Int(newcomer.fault.severity) {
     @kept.push(newcomer)
     return :replaced(@fold(at))
   }
@@ -72,13 +76,17 @@ fn Model.total(self, subsystem: Subsystem) -> Total? {
 // rest.
 type Variety = Int where 1 <= it <= 200
 
-test "the tally agrees with plain lists" (seed: u32, variety: Variety, is_clock_coarse: Bool) {
-  var rng = random.new(seed), tally = Tally.new(), model = Model {}, recorded = [0; 8]
-  combinations = List.filled_by(variety, _ => {
+fn draw_combinations(edit rng: random.Rng, variety: Variety) -> List<(Fault, Phase)> {
+  List.filled_by(variety, _ => {
     subsystem = Subsystem.all[rng.below(8)]
     fault = Fault { subsystem, code: u8(rng.below(256)), severity: Severity.all[rng.below(3)] }
     (fault, Phase.all[rng.below(8)])
   })
+}
+
+test "the tally agrees with plain lists" (seed: u32, variety: Variety, is_clock_coarse: Bool) {
+  var rng = random.new(seed), tally = Tally.new(), model = Model {}, recorded = [0; 8]
+  combinations = draw_combinations(edit rng, variety)
 
   for _ in 0..400 {
     (fault, phase) = combinations[rng.below(variety)]
@@ -154,5 +162,84 @@ test "the tally agrees with plain lists as its counters saturate" {
 
   for subsystem in [Subsystem.boiler, :pump] {
     expect tally.total(subsystem) is some(total) and total.occurrences.is_saturated()
+  }
+}
+
+fn History.arrival(self) -> (u32, Int, Int, u8, Int) {
+  (summary(@bursts).first, -Int(@fault.severity), Int(@fault.subsystem), @fault.code, Int(@phase))
+}
+
+fn restored(take saved: Model, start_up: Model) -> Model {
+  saved.folded += start_up.folded
+  var others = List<History>()
+  for history in start_up.kept {
+    if saved.find(history.fault, history.phase) is some(at) {
+      saved.kept[at].bursts += history.bursts
+    } else {
+      others.push(history)
+    }
+  }
+
+  for history in others.sorted_by(other => other.arrival()) { _ = saved.admit(history) }
+  saved
+}
+
+fn Model.describes(self, tally: Tally) -> Bool {
+  times = (@kept + @folded).flat_map(history => history.bursts.map(burst => burst.time))
+  tally.entries().size == @kept.size
+    and @kept.all(kept => tally.get(kept.fault, kept.phase) == summary(kept.bursts))
+    and Subsystem.all.all(subsystem => tally.total(subsystem) == @total(subsystem))
+    and tally.latest_time() == times.max()
+}
+
+// A tally and its model, which meet the same faults.
+data Machine {
+  rng: random.Rng,
+  combinations: List<(Fault, Phase)>,
+  time_limit: Int,
+  tally: Tally = Tally.new(),
+  model: Model = Model {},
+}
+
+// Makes no calls, a few, or enough to overflow the table.
+fn Machine.run(edit self) {
+  for _ in 0..[0, 1, 10, 80][@rng.below(4)] {
+    (fault, phase) = @combinations[@rng.below(@combinations.size)]
+    if @rng.below(10) == 0 {
+      expect @tally.remove(fault, phase) == @model.remove(fault, phase)
+    } else {
+      burst = Burst { time: u32(@rng.below(@time_limit)), count: 1 }
+      expect @tally.record(fault, phase, burst.time) == @model.record(fault, phase, burst)
+    }
+  }
+}
+
+test "the tally agrees with plain lists through restarts and power cuts" (
+  seed: u32,
+  variety: Variety,
+  is_clock_coarse: Bool,
+) {
+  var rng = random.new(seed), storage = Storage {}, saved: Model? = none
+  combinations = draw_combinations(edit rng, variety)
+  var machine = Machine { rng, combinations, time_limit: if is_clock_coarse { 3 } else { 1 << 32 } }
+  for _ in 0..12 {
+    machine.tally = Tally.new()
+    machine.model = Model {}
+    machine.run()
+    expect (machine.tally.restore(storage.a, storage.b).used is none) == (saved is none)
+    if saved is some(history) { machine.model = restored(history, machine.model) }
+    expect machine.tally.check() succeeds
+    expect machine.model.describes(machine.tally)
+
+    machine.run()
+    next = machine.tally.save(storage.a, storage.b)
+    expect (next is none) == (saved is some(history) and history.describes(machine.tally))
+    save = next else continue
+
+    // Half the writes are cut short, so some go over what an earlier cut left.
+    size = if machine.rng.below(2) == 0 { 512 } else { machine.rng.below(512) }
+    erasures: [u8?; 3] = [none, 0, 255]
+    storage.write(save, size, erasures[machine.rng.below(3)])
+    if size == 512 { saved = machine.model }
   }
 }

@@ -162,6 +162,19 @@ test "the last place goes to the start-up entry with the earliest first time" {
   expect tally.total(:boiler) == Total { occurrences: seen(1, 205, 205), worst: :serious }
 }
 
+test "start-up entries with one first time arrive by subsystem, then code, then phase" {
+  (winner, loser) = each(
+    ((fault(:serious, :boiler, 9), Phase.rinsing), (fault(:serious, :steam, 1), Phase.idle)),
+    ((fault(:serious, :steam, 1), Phase.rinsing), (fault(:serious, :steam, 9), Phase.idle)),
+    ((fault(:serious, :steam, 1), Phase.idle), (fault(:serious, :steam, 1), Phase.rinsing)),
+  )
+  storage = storage_with_pumps(31)
+  var tally = Tally.new()
+  for (found, phase) in [loser, winner] { _ = tally.record(found, phase, 200) }
+  _ = tally.restore(storage.a, storage.b)
+  expect tally.get(winner.0, winner.1) is not none and tally.get(loser.0, loser.1) is none
+}
+
 test "a tally is restored once, before it's saved" {
   var storage = after_third_save(), tally = Tally.new()
   _ = tally.record(water(1), :idle, 2100)

@@ -5,8 +5,11 @@
 #include <string.h>
 
 _Static_assert(sizeof(faulttally_Tally) <= 512, "a tally has to fit in half a kilobyte");
+_Static_assert(sizeof(faulttally_SaveOrNoneOrDamageOrOutOfTurn) <= 528, "README.md says so");
+_Static_assert(faulttally_stet_own_stack <= 1536, "README.md says so");
 
 static faulttally_Tally tally;
+static faulttally_U8Array512 area_a, area_b;  // These stand for flash.
 
 static const faulttally_Fault overheated = {
     .subsystem = faulttally_Subsystem_boiler, .code = 1, .severity = faulttally_Severity_critical};
@@ -43,6 +46,42 @@ static void test_a_critical_fault_outlasts_a_flood(void) {
   assert(counted == 1001);
 }
 
+static faulttally_Restored start_up(faulttally_Tally *fresh) {
+  faulttally_Tally_new(fresh);
+  faulttally_RestoredOrDamageOrOutOfTurn restored =
+      faulttally_Tally_restore(fresh, &area_a, &area_b);
+  assert(restored.kind == faulttally_RestoredOrDamageOrOutOfTurn_ok);
+  assert(faulttally_Tally_check(fresh).kind == faulttally_NothingOrDamage_ok);
+  return restored.ok;
+}
+
+// The power fails after `size` bytes. Returns whether there was anything to write.
+static bool save(const faulttally_Tally *running, size_t size) {
+  faulttally_SaveOrNoneOrDamageOrOutOfTurn next = faulttally_Tally_save(running, &area_a, &area_b);
+  assert(next.kind == faulttally_SaveOrNoneOrDamageOrOutOfTurn_ok);
+  if (!next.ok.is_some) return false;
+  memcpy(next.ok.value.area == faulttally_Area_a ? &area_a : &area_b, &next.ok.value.bytes, size);
+  return true;
+}
+
+static void test_a_power_cut_at_every_byte(void) {
+  faulttally_SaveOrNoneOrDamageOrOutOfTurn early = faulttally_Tally_save(&tally, &area_a, &area_b);
+  assert(early.kind == faulttally_SaveOrNoneOrDamageOrOutOfTurn_failed);
+  assert(early.failed.kind == faulttally_DamageOrOutOfTurn_OutOfTurn);
+  assert(early.failed.OutOfTurn == faulttally_OutOfTurn_not_restored);
+
+  faulttally_Tally_restore(&tally, &area_a, &area_b);
+  assert(save(&tally, faulttally_area_size) && !save(&tally, faulttally_area_size));
+  record(overheated, 1500);
+  for (size_t size = 0; size <= faulttally_area_size; size++) {
+    assert(save(&tally, size));
+    faulttally_Tally restarted;
+    start_up(&restarted);
+    faulttally_U32OrNone latest = faulttally_Tally_latest_time(&restarted);
+    assert(latest.is_some && latest.value == (size < faulttally_area_size ? 1009 : 1500));
+  }
+}
+
 // Every call has to return, and none may fail on a tally that has passed its check.
 static void test_every_flipped_bit(void) {
   int noticed = 0;
@@ -52,6 +91,13 @@ static void test_every_flipped_bit(void) {
     ((unsigned char *)&damaged)[bit / 8] ^= 1 << (bit % 8);
     bool is_sound = faulttally_Tally_check(&damaged).kind == faulttally_NothingOrDamage_ok;
     noticed += !is_sound;
+
+    // What the check lets through has to make a good save.
+    if (is_sound && save(&damaged, faulttally_area_size)) {
+      faulttally_Tally restarted;
+      faulttally_Restored restored = start_up(&restarted);
+      assert(restored.a == faulttally_AreaState_good && restored.b == faulttally_AreaState_good);
+    }
 
     for (int code = 0; code < 100; code++) {
       faulttally_Fault fault = low_flow(code);
@@ -68,6 +114,7 @@ int main(void) {
   faulttally_Tally_new(&tally);
   test_a_critical_fault_outlasts_a_flood();
   assert(faulttally_Tally_check(&tally).kind == faulttally_NothingOrDamage_ok);
+  test_a_power_cut_at_every_byte();
   test_every_flipped_bit();
   printf("a tally takes %zu bytes\n", sizeof tally);
 }

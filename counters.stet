@@ -29,6 +29,17 @@ pub spec fn is_sum(sum: Occurrences, earlier: Occurrences?, more: Occurrences) -
   }
 }
 
+// Both counters' occurrences, or none if neither has any.
+pub spec fn together(one: Occurrences?, other: Occurrences?) -> Occurrences? {
+  a = one else return other
+  b = other else return one
+  Occurrences {
+    count: u16(min(a.count + b.count, 65_535)),
+    first: min(a.first, b.first),
+    last: max(a.last, b.last),
+  }
+}
+
 // Each field has an array of its own, since padding would take a counter from 10 bytes to 12.
 pub data Counters<n> { firsts: [u32; n], lasts: [u32; n], counts: [u16; n] }
 

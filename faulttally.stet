@@ -11,12 +11,12 @@ pub module
 must not panic
 must terminate
 
-part restoring
+part restoring, proofs/merging
 
 import ./areas { newest, next_save, state_of }
-import ./counters { is_sum, once }
-import ./fault as faults { pack, unpack }
-import ./saves { decode }
+import ./counters { is_sum, once, together }
+import ./fault as faults { level_of, pack, unpack }
+import ./saves { decode, is_save_of, is_whole }
 import ./slots { Place, Slots }
 import ./totals { has_absorbed }
 
@@ -329,6 +329,19 @@ export fn Tally.save(self, a: AreaBytes, b: AreaBytes) -> Save? fails Damage | O
 // Counts some occurrences of one combination, all in the same entry or total.
 inline fn Tally.add(edit self, fault: Fault, phase: Phase, occurrences: Occurrences) -> Outcome
     fails Damage {
+  // These are what a restore needs. The rest are on `record`.
+  claim if (old self).check() succeeds {
+    succeeds and @check() succeeds and @has_taken(old self, pack(fault, phase), occurrences)
+  }
+
+  claim every subsystem: Subsystem {
+    if @is_exact(subsystem) {
+      @count_for(subsystem)
+        == (old self).count_for(subsystem)
+          + if subsystem == fault.subsystem { Int(occurrences.count) } else { 0 }
+    }
+  }
+
   key = pack(fault, phase)
   {
     if @slots.find(key) is some(place) {
@@ -354,6 +367,7 @@ inline fn Tally.add(edit self, fault: Fault, phase: Phase, occurrences: Occurren
     spare = @fold(held.fault, @slots.place_of(weakest))
     @slots.insert(key, occurrences, spare)
     proof eviction_keeps_flags(old self, self, held)
+    proof eviction_takes_in(old self, self, held, key, occurrences)
     :replaced(held)
   } catch damage {
     // A total needs no links, so it can take what a damaged table can't.

@@ -4,15 +4,55 @@ part of faulttally
 
 // Swaps a save's table in for the tally's own, and then adds back all that was in that.
 fn Tally.start_from(edit self, save: AreaBytes) fails Damage {
+  proved require is_whole(save) and @check() succeeds
+
+  spec saved = Tally { slots: decode(save) }
+  spec start_up = old @slots
+
+  claim succeeds and @check() succeeds
+  claim if (old self).is_intact() { @is_intact() }
+  claim @has_merged(saved, old self)
+  claim if (old self).is_empty() { self == saved }
+
   var waiting = copy @slots  // With `replace`, the stack would hold a third table.
   @slots = decode(save)
   @combine_totals(waiting)
   @combine_entries(edit waiting)
-  for _ in 0..capacity { @take_in(edit waiting, next_arrival(waiting)) }
+  spec (combined, others) = (self, waiting)
+  for step in 0..capacity {
+    // An entry is either still waiting, or accounted for. Each pass leaves fewer waiting.
+    invariant @slots.is_sound() and is_part_of(waiting, others) and waiting.vacancies() >= step
+    invariant if (old self).is_intact() { @is_intact() }
+    invariant every key: u16 {
+      @accounts_for(key, taken_so_far(key, saved.slots, start_up, waiting))
+    }
+
+    invariant @totals_only_grew(combined) and keeps_counts(combined, others, self, waiting)
+    invariant if (old self).is_empty() { self == saved }
+
+    @take_in(edit waiting, next_arrival(waiting))
+  }
+
+  proof slots.counts_nothing(waiting)
 }
 
 fn Tally.combine_totals(edit self, waiting: Slots) {
-  for subsystem in Subsystem.all {
+  claim if (old self).slots.totals.is_intact() { @slots.totals.is_intact() }
+  claim every at, count in waiting.totals.counters.counts {
+    @total_count(at) == min((old self).total_count(at) + count, 65_535)
+  }
+
+  claim if waiting.totals.is_empty() { self == old self }
+
+  for done, subsystem in Subsystem.all {
+    invariant if (old self).slots.totals.is_intact() { @slots.totals.is_intact() }
+    invariant every at, count in waiting.totals.counters.counts {
+      @total_count(at)
+        == min((old self).total_count(at) + if at < done { count } else { 0 }, 65_535)
+    }
+
+    invariant if waiting.totals.is_empty() { self == old self }
+
     if waiting.totals.get(subsystem) is some(total) { @slots.totals.combine(subsystem, total) }
   }
 }
@@ -20,7 +60,15 @@ fn Tally.combine_totals(edit self, waiting: Slots) {
 // Takes in each waiting entry whose combination already has one. That has to come before any
 // eviction, which goes by the combined last times.
 fn Tally.combine_entries(edit self, edit waiting: Slots) fails Damage {
+  proved require @is_intact() and waiting.is_sound()
+
+  claim succeeds and @has_combined(old self, old waiting, waiting)
+  claim every key in waiting.keys { (old self).slots.stored(key) is none }
+
   for slot in 0..capacity {
+    invariant @has_combined(old self, old waiting, waiting)
+    invariant every seen in 0..slot { (old self).slots.stored(waiting.keys[seen]) is none }
+
     if @slots.find(waiting.keys[slot]) is not none { @take_in(edit waiting, slot) }
   }
 }
@@ -28,15 +76,40 @@ fn Tally.combine_entries(edit self, edit waiting: Slots) fails Damage {
 // Moves a slot's entry, if it has one, into the tally. Nothing follows the links of `waiting`, so
 // they aren't mended.
 fn Tally.take_in(edit self, edit waiting: Slots, slot: Slot) fails Damage {
+  proved require @slots.is_sound() and (waiting.is_vacant(slot) or level_of(waiting.keys[slot]) > 0)
+
+  spec key = (old waiting).keys[slot]
+
+  claim succeeds and @slots.is_sound()
+  claim waiting
+    == Slots { ..old waiting, keys: (old waiting).keys.with_item_at(slot, slots.vacant) }
+  claim if key == slots.vacant {
+    self == old self
+  } else {
+    @has_taken(old self, key, waiting.counters.get(slot))
+  }
+
+  claim keeps_counts(old self, old waiting, self, waiting)
+
   (fault, phase) = unpack(waiting.keys[slot]) else return
   _ = @add(fault, phase, waiting.counters.get(slot))
   waiting.keys[slot] = slots.vacant
+  proof was_exact(old self, self, key, waiting.counters.get(slot))
+  proof slots.one_slot_changed(old waiting, waiting, slot)
 }
 
 // The slot whose entry arrives next. It's only vacant if they all are.
 fn next_arrival(waiting: Slots) -> Slot {
+  claim if waiting.is_vacant(result) {
+    every slot in 0..capacity { waiting.is_vacant(slot) }
+  }
+
   var next: Slot = 0
   for slot in 0..capacity {
+    invariant if waiting.is_vacant(next) {
+      every seen in 0..slot { waiting.is_vacant(seen) }
+    }
+
     if arrival_order(waiting, slot) < arrival_order(waiting, next) { next = slot }
   }
 
@@ -46,5 +119,39 @@ fn next_arrival(waiting: Slots) -> Slot {
 // The earliest comes first, then the most serious, and then the lowest subsystem, code and phase.
 fn arrival_order(waiting: Slots, slot: Slot) -> (Bool, u32, Int, u16) {
   key = waiting.keys[slot]
-  (waiting.is_vacant(slot), waiting.counters.firsts[slot], -faults.level_of(key), key)
+  (waiting.is_vacant(slot), waiting.counters.firsts[slot], -level_of(key), key)
+}
+
+// Whether it has all that the two tallies had, and nothing more.
+spec fn Tally.has_merged(self, saved: Tally, start_up: Tally) -> Bool {
+  (every key: u16 {
+    @accounts_for(key, together(saved.slots.stored(key), start_up.slots.stored(key)))
+  })
+    and @totals_only_grew(saved)
+    and @totals_only_grew(start_up)
+    and every subsystem: Subsystem {
+      if @is_exact(subsystem) {
+        @count_for(subsystem) == saved.count_for(subsystem) + start_up.count_for(subsystem)
+      }
+    }
+}
+
+// Whether a key's entry has just these occurrences. It may only go without one if the table is
+// full of entries that are at least as serious, and its total has counted at least as many.
+spec fn Tally.accounts_for(self, key: u16, expected: Occurrences?) -> Bool {
+  @slots.stored(key) == expected
+    or (expected is some(folded)
+      and @slots.stored(key) is none
+      and @slots.is_full_of(level_of(key))
+      and every subsystem: Subsystem {
+        if faults.is_key_of(key, subsystem) { @total_count(Int(subsystem)) >= folded.count }
+      })
+}
+
+spec fn Tally.is_empty(self) -> Bool {
+  @slots.totals.is_empty() and every slot in 0..capacity { @slots.is_vacant(slot) }
+}
+
+spec fn Tally.total_count(self, at: Int) -> Int {
+  Int(@slots.totals.counters.counts.get(at) else 0)
 }

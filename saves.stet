@@ -1,6 +1,9 @@
 // A save's bytes, whose layout is in README.md. A save has no links, and its entries are in no
 // order, so it doesn't depend on the hash function.
 
+part proofs/rows
+
+import crc
 import ./checksum { checksum }
 import ./counters { Occurrences }
 import ./fault { Severity, Subsystem, level_of }
@@ -33,14 +36,23 @@ fn Row.is_empty(self) -> Bool { @occurrences.count == 0 }
 
 // Makes a save that begins and ends with `stamp`.
 pub fn encode(slots: Slots, number: u32, stamp: u8) -> AreaBytes {
+  claim result[0] == stamp and result[last_at] == stamp and number_of(result) == number
+  claim if slots.is_sound() { is_whole(result) }
+  claim matches(result, slots)
+
   var bytes: AreaBytes = [0; area_size]
-  for at in 0..row_count { write_row(edit bytes, at, row_for(slots, at)) }
+  for at in 0..row_count {
+    invariant every done in 0..at { read_row(bytes, done) == row_for(slots, done) }
+
+    write_row(edit bytes, at, row_for(slots, at))
+  }
 
   bytes[0] = stamp
   bytes[format_at..number_at].copy_from(format)
   bytes.store_le32(number_at, number)
   bytes[last_at] = stamp
   bytes.store_le32(checksum_at, checksum(bytes[..checksum_at]))
+  prove every at in 0..row_count { read_row(bytes, at) == row_for(slots, at) }
   bytes
 }
 
@@ -72,13 +84,27 @@ pub fn number_of(save: AreaBytes) -> u32 { save.load_le32(number_at) }
 
 // Builds the table that a whole save describes.
 pub fn decode(save: AreaBytes) -> Slots {
+  proved require is_whole(save)
+
+  claim result.is_sound() and result.has_counts() and result.totals.is_intact()
+  claim is_save_of(save, result)
+
   var slots = Slots.new()
   for at in 0..capacity {
+    // The table has just the rows so far, and room for the rest.
+    invariant slots.is_sound() and slots.vacancies() >= capacity - at
+    invariant every key: u16 { slots.stored(key) == entry_before(save, key, at) }
+
     row = read_row(save, at)
+    proof looks_up(save, row.label, at)
     if not row.is_empty() { slots.insert(row.label, row.occurrences, slots.weakest()) }
   }
 
-  for subsystem in Subsystem.all {
+  for at, subsystem in Subsystem.all {
+    invariant slots.totals.is_intact() and every other: Subsystem {
+      slots.totals.get(other) == if Int(other) < at { total_in(save, other) } else { none }
+    }
+
     if total_in(save, subsystem) is some(total) { slots.totals.combine(subsystem, total) }
   }
 
@@ -125,9 +151,30 @@ fn read_row(bytes: AreaBytes, at: RowIndex) -> Row {
 }
 
 fn write_row(edit bytes: AreaBytes, at: RowIndex, row: Row) {
+  claim every other in 0..row_count {
+    read_row(bytes, other) == if other == at { row } else { read_row(old bytes, other) }
+  }
+
   start = rows_at + at * row_size
   bytes.store_le16(start, row.label)
   bytes.store_le16(start + 2, row.occurrences.count)
   bytes.store_le32(start + 4, row.occurrences.first)
   bytes.store_le32(start + 8, row.occurrences.last)
 }
+
+// Whether a save has just a table's entries and totals.
+pub spec fn is_save_of(save: AreaBytes, slots: Slots) -> Bool {
+  (every key: u16 { entry_before(save, key, capacity) == slots.stored(key) })
+    and every subsystem: Subsystem { total_in(save, subsystem) == slots.totals.get(subsystem) }
+}
+
+// What the rows before `end` have for a key.
+spec fn entry_before(save: AreaBytes, key: u16, end: Int) -> Occurrences? {
+  claim if result is some(occurrences) { occurrences.count > 0 }
+
+  if not (0 < end <= capacity) { return none }
+  row = read_row(save, end - 1)
+  if row.is_for(key) { row.occurrences } else { entry_before(save, key, end - 1) }
+}
+
+spec fn Row.is_for(self, key: u16) -> Bool { not @is_empty() and @label == key }

@@ -175,6 +175,8 @@ pub fn Slots.insert(edit self, key: u16, occurrences: Occurrences, spare: Slot) 
     }
   }
 
+  claim if key != vacant { @vacancies() == (old self).vacancies() - 1 }
+
   home = home_of(key)
   slot = if @is_vacant(home) { home } else { spare }
   @keys[slot] = key
@@ -201,6 +203,13 @@ pub fn Slots.remove(edit self, place: Place) -> Slot fails Damage {
   claim if succeeds {
     every key: u16 {
       @stored(key) == if key == old @keys[place.slot] { none } else { (old self).stored(key) }
+    }
+  }
+
+  // No other slot becomes vacant.
+  claim if succeeds {
+    every slot in 0..capacity {
+      @is_vacant(slot) == (slot == result or (old self).is_vacant(slot))
     }
   }
 
@@ -236,6 +245,11 @@ pub fn Slots.remove(edit self, place: Place) -> Slot fails Damage {
   for step in 0..capacity {
     // Fewer entries are waiting after each pass, so the loop doesn't run out.
     invariant @is_mending(hole, rest)
+    invariant every slot in 0..capacity {
+      @is_vacant(slot) == (slot == hole or (old self).is_vacant(slot))
+    }
+
+    invariant not (old self).is_vacant(hole)
     invariant if rest is some(first) {
       distance_of(@links, first) + step < capacity - 1
     } else {
@@ -420,6 +434,20 @@ pub spec fn Slots.stored(self, key: u16) -> Occurrences? {
   @counters.get(try @keys.find(key))
 }
 
+// Whether every entry has counted something, which the check doesn't look at.
+pub spec fn Slots.has_counts(self) -> Bool {
+  every key: u16 {
+    if @stored(key) is some(occurrences) { occurrences.count > 0 }
+  }
+}
+
+// Whether every slot has an entry of this severity or worse. Levels count from 1.
+pub spec fn Slots.is_full_of(self, level: Int) -> Bool {
+  level > 0 and every key in @keys { level_of(key) >= level }
+}
+
+pub spec fn Slots.vacancies(self) -> Int { @keys.count_of(vacant) }
+
 pub spec fn Slots.has_entry(self, key: u16, occurrences: Occurrences) -> Bool {
   any slot in 0..capacity { @keys[slot] == key and @counters.get(slot) == occurrences }
 }
@@ -470,4 +498,11 @@ pub proof fn one_slot_changed(before: Slots, after: Slots, changed: Slot) {
       slot => share(before.keys, before.counters.counts, slot, subsystem),
     )
   }
+}
+
+pub proof fn counts_nothing(empty: Slots) {
+  require empty.vacancies() >= capacity
+
+  claim every slot in 0..capacity { empty.is_vacant(slot) }
+  claim every subsystem: Subsystem { empty.count_for(subsystem) == 0 }
 }

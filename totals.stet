@@ -51,6 +51,10 @@ fn worst_of(severities: u8) -> Severity {
   if (severities & bit_for(:serious)) != 0 { :serious } else { :minor }
 }
 
+pub spec fn Totals.is_empty(self) -> Bool {
+  every subsystem: Subsystem { @get(subsystem) is none }
+}
+
 // Whether no empty total has a severity, which would be blamed on its first fault.
 pub spec fn Totals.is_intact(self) -> Bool {
   every at in 0..subsystem_count { @counters.counts[at] > 0 or @severities[at] == 0 }

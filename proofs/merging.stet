@@ -1,0 +1,105 @@
+// Why a restore loses nothing. The start-up entries wait in a copy of the table, and move into the
+// tally one at a time.
+
+part of faulttally
+
+// Whether it's `before` with more occurrences of one key.
+spec fn Tally.has_taken(self, before: Tally, key: u16, more: Occurrences) -> Bool {
+  opaque
+  @totals_only_grew(before)
+    and (if before.is_intact() and (more.count > 0 or before.slots.stored(key) is not none) {
+      @is_intact()
+    } else {
+      true
+    })
+    and @stays_full(before)
+    and if before.slots.stored(key) is some(earlier) {
+      @slots.totals == before.slots.totals
+        and (earlier.count == 0 or @slots.stored(key) == together(earlier, more))
+        and every other: u16 {
+          other == key or @slots.stored(other) == before.slots.stored(other)
+        }
+    } else {
+      @accounts_for(key, more) and every other: u16 {
+        other == key or @accounts_for(other, before.slots.stored(other))
+      }
+    }
+}
+
+// Whether `waiting` is `whole` with some of its keys cleared.
+spec fn is_part_of(waiting: Slots, whole: Slots) -> Bool {
+  waiting.counters == whole.counters and every slot in 0..capacity {
+    waiting.is_vacant(slot) or waiting.keys[slot] == whole.keys[slot]
+  }
+}
+
+// A key's saved occurrences, with its start-up ones unless they're still waiting.
+spec fn taken_so_far(key: u16, saved: Slots, start_up: Slots, waiting: Slots) -> Occurrences? {
+  together(saved.stored(key), if waiting.keys.has(key) { none } else { start_up.stored(key) })
+}
+
+// Whether the entries that are no longer waiting have all been added to saved ones.
+spec fn Tally.has_combined(self, saved: Tally, start_up: Slots, waiting: Slots) -> Bool {
+  @is_intact()
+    and is_part_of(waiting, start_up)
+    and @slots.totals == saved.slots.totals
+    and keeps_counts(saved, start_up, self, waiting)
+    and (every key: u16 {
+      @slots.stored(key) == taken_so_far(key, saved.slots, start_up, waiting)
+    })
+    and (self == saved or any slot in 0..capacity { not start_up.is_vacant(slot) })
+}
+
+// Whether occurrences have only moved from the waiting entries to the tally.
+spec fn keeps_counts(before: Tally, was_waiting: Slots, after: Tally, waiting: Slots) -> Bool {
+  every subsystem: Subsystem {
+    if after.is_exact(subsystem) {
+      before.is_exact(subsystem)
+        and after.count_for(subsystem) + waiting.count_for(subsystem)
+          == before.count_for(subsystem) + was_waiting.count_for(subsystem)
+    }
+  }
+}
+
+// An eviction leaves the table full, and takes out nothing more serious than what stays.
+proof fn eviction_takes_in(
+  before: Tally,
+  after: Tally,
+  evicted: Entry,
+  key: u16,
+  more: Occurrences,
+) {
+  spec gone = pack(evicted.fault, evicted.phase)
+
+  require before.slots.stored(key) is none, before.slots.stored(gone) == evicted.occurrences
+  require every other: u16 {
+    after.slots.stored(other)
+      == if other == key { more } else if other == gone { none } else { before.slots.stored(other) }
+  }
+
+  require before.slots.is_full_of(level_of(gone)), after.stays_full(before)
+  require after.totals_only_grew(before)
+  require after.total_count(Int(evicted.fault.subsystem)) >= evicted.occurrences.count
+  require if before.is_intact() and more.count > 0 { after.is_intact() }
+
+  claim after.has_taken(before, key, more)
+}
+
+// A saturated counter never goes away, so a subsystem that has none now had none before.
+proof fn was_exact(before: Tally, after: Tally, key: u16, more: Occurrences) {
+  require before.slots.is_sound(), after.has_taken(before, key, more)
+
+  claim every subsystem: Subsystem {
+    if after.is_exact(subsystem) { before.is_exact(subsystem) }
+  }
+
+  prove every slot, held in before.slots.keys {
+    held == slots.vacant or before.slots.stored(held) == before.slots.counters.get(slot)
+  }
+}
+
+spec fn Tally.stays_full(self, before: Tally) -> Bool {
+  every level in 1..=3 {
+    if before.slots.is_full_of(level) { @slots.is_full_of(level) }
+  }
+}

@@ -33,6 +33,11 @@ fn is_later(number: u32, other: u32) -> Bool { 0 < number -% other < 0x8000_0000
 
 // Returns none if the newest good save already has the table's entries and totals.
 pub fn next_save(slots: Slots, a: AreaBytes, b: AreaBytes) -> Save? {
+  claim (result is none) == (newest_save(a, b) is some(kept) and matches(kept, slots))
+  claim if slots.is_sound() and result is some(save) {
+    save.follows(a, b) and matches(save.bytes, slots)
+  }
+
   if newest(a, b) == :a { save_to(:b, b, a, slots) } else { save_to(:a, a, b, slots) }
 }
 
@@ -48,4 +53,24 @@ fn save_to(area: Area, target: AreaBytes, kept: AreaBytes, slots: Slots) -> Save
 // one, so the two ends differ until the write is finished. A checksum alone might miss that.
 fn stamp_over(target: AreaBytes) -> u8 {
   if target[last_at] == 1 { 2 } else { 1 }
+}
+
+pub spec fn newest_save(a: AreaBytes, b: AreaBytes) -> AreaBytes? {
+  claim (result is none) == (not is_whole(a) and not is_whole(b))
+  claim if result is some(save) { is_whole(save) }
+
+  if (try newest(a, b)) == :a { a } else { b }
+}
+
+// Whether it spares the newest save, takes over from it once it's written, and can't be whole
+// sooner.
+pub spec fn Save.follows(self, a: AreaBytes, b: AreaBytes) -> Bool {
+  is_whole(@bytes)
+    and @bytes[0] != 0
+    and @bytes[0] != 255
+    and if newest(a, b) == :a {
+      @area == :b and newest(a, @bytes) == :b and @bytes[0] != b[last_at]
+    } else {
+      @area == :a and newest(@bytes, b) == :a and @bytes[0] != a[last_at]
+    }
 }

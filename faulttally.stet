@@ -13,7 +13,7 @@ must terminate
 
 part restoring, proofs/merging
 
-import ./areas { newest, next_save, state_of }
+import ./areas { newest, newest_save, next_save, state_of }
 import ./counters { is_sum, once, together }
 import ./fault as faults { level_of, pack, unpack }
 import ./saves { decode, is_save_of, is_whole }
@@ -77,9 +77,12 @@ pub type Tally { slots: Slots }
   claim every pub method {
     if (old self).check() succeeds { @keeps_entry_flags(old self) }
   }
+  // Only a restore opens the way to saving, and nothing allows a second one.
+  claim every pub method except [restore] { @slots.is_restored() == (old self).slots.is_restored() }
 
 export fn Tally.new() -> Tally {
   claim result.is_intact()
+  claim not result.slots.is_restored()
   claim every subsystem: Subsystem { result.total(subsystem) is none }
   claim every fault: Fault {
     every phase: Phase { result.get(fault, phase) is none }
@@ -262,12 +265,26 @@ export fn Tally.total(self, subsystem: Subsystem) -> Total? { @slots.totals.get(
 // The highest last time of any entry or total, or none if there are neither. It follows no links,
 // so it works on a damaged tally.
 export fn Tally.latest_time(self) -> u32? {
+  claim every time: u32 {
+    (result is some(latest) and latest >= time)
+      == (@has_entry_since(time, capacity) or @has_total_since(time, 8))
+  }
+
   var latest: u32? = none
   for slot in 0..capacity {
+    invariant every time: u32 {
+      (latest is some(highest) and highest >= time) == @has_entry_since(time, slot)
+    }
+
     if @entry_in(slot) is some(entry) { latest = max(latest else 0, entry.occurrences.last) }
   }
 
-  for subsystem in Subsystem.all {
+  for at, subsystem in Subsystem.all {
+    invariant every time: u32 {
+      (latest is some(highest) and highest >= time)
+        == (@has_entry_since(time, capacity) or @has_total_since(time, at))
+    }
+
     if @total(subsystem) is some(total) { latest = max(latest else 0, total.occurrences.last) }
   }
 
@@ -304,6 +321,32 @@ export fn Tally.check(self) fails Damage { @slots.check() }
 // Takes in the newest good save, if there is one, and keeps what has been recorded so far.
 export fn Tally.restore(edit self, a: AreaBytes, b: AreaBytes) -> Restored
     fails Damage | OutOfTurn {
+  claim if not ((old self).check() succeeds) {
+    fails Damage
+  } else if (old self).slots.is_restored() {
+    fails OutOfTurn.already_restored
+  } else {
+    succeeds and @slots.is_restored()
+  }
+
+  claim if fails { identical(self, old self) }
+
+  // No occurrence is lost or doubled, and no entry gives way to a less serious one.
+  claim if succeeds and newest_save(a, b) is some(save) {
+    @has_merged(Tally { slots: decode(save) }, old self)
+  }
+
+  // An empty tally gets just what was saved.
+  claim if succeeds and (old self).is_empty() and newest_save(a, b) is some(save) {
+    is_save_of(save, @slots)
+  }
+
+  claim if newest_save(a, b) is none {
+    identical(@slots, Slots { ..old @slots, restored_bits: @slots.restored_bits })
+  }
+
+  claim never allocates
+
   @check()
   if @slots.is_restored() { fail OutOfTurn.already_restored }
 
@@ -321,6 +364,30 @@ export fn Tally.restore(edit self, a: AreaBytes, b: AreaBytes) -> Restored
 // Returns what to write and where, or none if the newest good save is up to date. `a` and `b` have
 // to be what the areas hold now, and not copies from before the last write.
 export fn Tally.save(self, a: AreaBytes, b: AreaBytes) -> Save? fails Damage | OutOfTurn {
+  claim if not (@check() succeeds) {
+    fails Damage
+  } else if not @slots.is_restored() {
+    fails OutOfTurn.not_restored
+  } else {
+    succeeds
+  }
+
+  claim if succeeds and result is some(save) { save.follows(a, b) }
+  claim if @is_intact() and succeeds and result is some(save) {
+    is_save_of(save.bytes, @slots)
+  } by {
+    if result is some(save) { saves.matching_is_exact(save.bytes, @slots) }
+  }
+
+  // No change goes unsaved, and no write is wasted.
+  claim if @is_intact() and succeeds {
+    (result is none) == (newest_save(a, b) is some(kept) and is_save_of(kept, @slots))
+  } by {
+    if newest_save(a, b) is some(kept) { saves.matching_is_exact(kept, @slots) }
+  }
+
+  claim never allocates
+
   @check()
   if not @slots.is_restored() { fail OutOfTurn.not_restored }
   next_save(@slots, a, b)
@@ -402,7 +469,7 @@ fn Tally.entry_in(self, slot: Slot) -> Entry? {
 }
 
 // Whether it passes its check, and its counters make sense, which the check doesn't look at.
-spec fn Tally.is_intact(self) -> Bool {
+internal spec fn Tally.is_intact(self) -> Bool {
   @check() succeeds and @slots.totals.is_intact() and every key: u16 {
     if @slots.stored(key) is some(occurrences) { occurrences.count > 0 }
   }
@@ -423,6 +490,19 @@ spec fn Tally.has_folded(self, before: Tally, fault: Fault, occurrences: Occurre
     and every other: Subsystem {
       other == fault.subsystem or @total(other) == before.total(other)
     }
+}
+
+// Whether any of the slots before `end` has an entry that last occurred at `time` or later.
+spec fn Tally.has_entry_since(self, time: u32, end: Int) -> Bool {
+  any slot in 0..capacity {
+    slot < end and @entry_in(slot) is some(entry) and entry.occurrences.last >= time
+  }
+}
+
+spec fn Tally.has_total_since(self, time: u32, end: Int) -> Bool {
+  any subsystem: Subsystem {
+    Int(subsystem) < end and @total(subsystem) is some(total) and total.occurrences.last >= time
+  }
 }
 
 spec fn Tally.has_totals_of(self, before: Tally) -> Bool {

@@ -338,7 +338,7 @@ export fn Tally.restore(edit self, a: AreaBytes, b: AreaBytes) -> Restored
 
   // An empty tally gets just what was saved.
   claim if succeeds and (old self).is_empty() and newest_save(a, b) is some(save) {
-    is_save_of(save, @slots)
+    @is_saved_in(save)
   }
 
   claim if newest_save(a, b) is none {
@@ -373,15 +373,13 @@ export fn Tally.save(self, a: AreaBytes, b: AreaBytes) -> Save? fails Damage | O
   }
 
   claim if succeeds and result is some(save) { save.follows(a, b) }
-  claim if @is_intact() and succeeds and result is some(save) {
-    is_save_of(save.bytes, @slots)
-  } by {
+  claim if @is_intact() and succeeds and result is some(save) { @is_saved_in(save.bytes) } by {
     if result is some(save) { saves.matching_is_exact(save.bytes, @slots) }
   }
 
   // No change goes unsaved, and no write is wasted.
   claim if @is_intact() and succeeds {
-    (result is none) == (newest_save(a, b) is some(kept) and is_save_of(kept, @slots))
+    (result is none) == (newest_save(a, b) is some(kept) and @is_saved_in(kept))
   } by {
     if newest_save(a, b) is some(kept) { saves.matching_is_exact(kept, @slots) }
   }
@@ -432,7 +430,9 @@ inline fn Tally.add(edit self, fault: Fault, phase: Phase, occurrences: Occurren
     }
 
     spare = @fold(held.fault, @slots.place_of(weakest))
+    spec emptied = @slots
     @slots.insert(key, occurrences, spare)
+    proof refilled(old self, emptied, self, spare, key, weakest)
     proof eviction_keeps_flags(old self, self, held)
     proof eviction_takes_in(old self, self, held, key, occurrences)
     :replaced(held)
@@ -470,10 +470,10 @@ fn Tally.entry_in(self, slot: Slot) -> Entry? {
 
 // Whether it passes its check, and its counters make sense, which the check doesn't look at.
 internal spec fn Tally.is_intact(self) -> Bool {
-  @check() succeeds and @slots.totals.is_intact() and every key: u16 {
-    if @slots.stored(key) is some(occurrences) { occurrences.count > 0 }
-  }
+  @check() succeeds and @slots.totals.is_intact() and @slots.has_counts()
 }
+
+internal spec fn Tally.is_saved_in(self, save: AreaBytes) -> Bool { is_save_of(save, @slots) }
 
 // Whether `get` finds each entry that it found in `before`, with the same counts, apart from one.
 spec fn Tally.finds_entries_of(self, before: Tally, except: Fault, except_phase: Phase) -> Bool {

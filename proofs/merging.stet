@@ -85,6 +85,25 @@ proof fn eviction_takes_in(
   claim after.has_taken(before, key, more)
 }
 
+// The newcomer fills the one slot that an eviction freed, and is as serious as what it replaced.
+proof fn refilled(
+  before: Tally,
+  emptied: Slots,
+  after: Tally,
+  spare: Slot,
+  key: u16,
+  weakest: Slot,
+) {
+  require after.slots.keys == emptied.keys.with_item_at(spare, key)
+  require every slot in 0..capacity {
+    slot == spare or any was in 0..capacity { before.slots.keys[was] == emptied.keys[slot] }
+  }
+
+  require level_of(key) >= level_of(before.slots.keys[weakest])
+
+  claim after.stays_full(before)
+}
+
 // A saturated counter never goes away, so a subsystem that has none now had none before.
 proof fn was_exact(before: Tally, after: Tally, key: u16, more: Occurrences) {
   require before.slots.is_sound(), after.has_taken(before, key, more)

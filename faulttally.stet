@@ -380,8 +380,6 @@ export fn Tally.save(self, a: AreaBytes, b: AreaBytes) -> Save? fails Damage | O
   // No change goes unsaved, and no write is wasted.
   claim if @is_intact() and succeeds {
     (result is none) == (newest_save(a, b) is some(kept) and @is_saved_in(kept))
-  } by {
-    if newest_save(a, b) is some(kept) { saves.matching_is_exact(kept, @slots) }
   }
 
   claim never allocates

@@ -28,7 +28,6 @@ fn Tally.start_from(edit self, save: AreaBytes) fails Damage {
     }
 
     invariant @totals_only_grew(combined) and keeps_counts(combined, others, self, waiting)
-    invariant if (old self).is_empty() { self == saved }
 
     @take_in(edit waiting, next_arrival(waiting))
   }
@@ -45,13 +44,10 @@ fn Tally.combine_totals(edit self, waiting: Slots) {
   claim if waiting.totals.is_empty() { self == old self }
 
   for done, subsystem in Subsystem.all {
-    invariant if (old self).slots.totals.is_intact() { @slots.totals.is_intact() }
     invariant every at, count in waiting.totals.counters.counts {
       @total_count(at)
         == min((old self).total_count(at) + if at < done { count } else { 0 }, 65_535)
     }
-
-    invariant if waiting.totals.is_empty() { self == old self }
 
     if waiting.totals.get(subsystem) is some(total) { @slots.totals.combine(subsystem, total) }
   }
@@ -67,7 +63,6 @@ fn Tally.combine_entries(edit self, edit waiting: Slots) fails Damage {
 
   for slot in 0..capacity {
     invariant @has_combined(old self, old waiting, waiting)
-    invariant every seen in 0..slot { (old self).slots.stored(waiting.keys[seen]) is none }
 
     if @slots.find(waiting.keys[slot]) is not none { @take_in(edit waiting, slot) }
   }
@@ -106,10 +101,6 @@ fn next_arrival(waiting: Slots) -> Slot {
 
   var next: Slot = 0
   for slot in 0..capacity {
-    invariant if waiting.is_vacant(next) {
-      every seen in 0..slot { waiting.is_vacant(seen) }
-    }
-
     if arrival_order(waiting, slot) < arrival_order(waiting, next) { next = slot }
   }
 

@@ -4,6 +4,8 @@
 // Each combination of fault and brewing phase gets an entry, while there's room. Whatever has no
 // entry is folded into a total for its subsystem, so every occurrence is counted somewhere.
 //
+// A tally can be saved to two lasting areas in turn, and restored from them after a power cut.
+//
 // A call fails with Damage only if something else has written over the tally's memory.
 
 pub module

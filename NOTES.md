@@ -1,11 +1,10 @@
 # Notes
 
 ## Open questions
-- **What should a save do with an entry whose count has been damaged to zero?** The check doesn't look at counts, so such a tally can be saved. The entry has no occurrences, so it isn't restored. The rest of the save is good.
-- **Which save is the newest, if neither was made in sight of the other?** A save is numbered from the other area's bytes, since saving can't change the tally. If an area is copied in from another machine, or the firmware shows bytes that aren't the area's, the numbers still decide, and may pick the older save.
+- **Should a watched fault get an entry when every entry is more serious?** The ticket "Watch one fault" gives it one "even in a full table", but that would evict a serious fault for a less serious one. Rule 1 is kept, so it's folded into its total. That happens to a watched minor fault if the table is full of serious and critical entries, and to a watched serious one if it's full of critical ones.
 
 ## Rules that must always hold
-1. A serious fault is never evicted for a less serious one, by recording or by restoring.
+1. A serious fault is never evicted for a less serious one, by recording or by restoring, even if that one is watched.
 2. Removing an entry never makes another unreachable, even if the tally is damaged.
 3. Every occurrence is counted, once, in its entry or in its subsystem's total, even if the tally is damaged. Restoring counts every saved and start-up occurrence once.
 4. A counter at its maximum stays there, and is flagged.
@@ -13,6 +12,8 @@
 6. A broken link is reported by the check, and never crashes or hangs the machine.
 7. If power fails at any byte of a save, a restart gives that save or the one before, exactly, and never a mixture.
 8. Whatever the areas hold, restoring never crashes, hangs or damages the tally.
+9. No flood of faults that are no more serious costs the watched entry.
+10. A new tally that's restored watches just what the save it used was watching.
 
 ## Other rules
 - A fault's severity is part of its identity, so one code that's reported at two severities gets two entries.
@@ -23,3 +24,10 @@
 - An empty tally is saved like any other, so with no good save there's always something to write.
 - An entry that a restore has combined can still be evicted by a start-up entry that arrives after it, and so can one that has just arrived.
 - The latest time leaves out a slot whose key can't be read, as `each_entry` does.
+- An entry whose count was damaged to zero can be saved, but isn't restored. The rest of the save is good.
+- A tally watches at most one combination. Watching, stopping and asking never fail, even if the tally is damaged, and change no entry or total.
+- A watched combination that has no entry evicts the least serious one, if that's no more serious than itself.
+- The watched entry is the last of its severity to be evicted, and gives way only to a more serious fault. Removing or evicting it leaves the watch on.
+- A change to the watch alone is something to save. A restore takes the saved watch, unless the tally has one, before the start-up entries arrive. An older save has none.
+- A tally that stopped watching before it's restored has no watch, so it takes the saved one.
+- A watch that's damaged so that it names no combination counts as none, in a tally or in a save. It neither fails the check nor spoils the save.

@@ -98,6 +98,8 @@ fn main() {
 
 **Areas.** An area is `good` if it holds a whole save, `blank` if it's all 0 or all 255, and otherwise `spoiled`. A save goes to the area that doesn't hold the newest good one, or to A if neither is good. If the newest already has the same entries and totals, there's nothing to write.
 
+**Don't copy an area from another machine.** The saves' numbers alone decide which is newest, and each machine counts its own. A copied area can be taken for the newest and hide this machine's history, which the next save then writes over. Or it can be passed over, though it was written last.
+
 **Start-up faults.** A restore starts from the save, and combines totals of the same subsystem, and entries for the same combination. Each other start-up entry then arrives as a new fault would, with its whole count and both times. They arrive by earliest first time, then most serious, then lowest subsystem, code and phase. With no good save, entries and totals stay as they are. Firmware without a lasting clock has to restore before it records anything.
 
 **Refusals.** A tally is restored once, before it's ever saved, even if both areas are blank. Otherwise the call fails with `OutOfTurn.not_restored` or `OutOfTurn.already_restored`. If the tally fails `check`, both calls fail with that `Damage` instead. A refusal changes nothing. Firmware that never saves needn't restore.

@@ -42,6 +42,8 @@ pub type Slot = slots.Slot
 pub type Subsystem = faults.Subsystem
 pub type Total = totals.Total
 
+pub data Combination { fault: Fault, phase: Phase }
+
 pub data Entry { fault: Fault, phase: Phase, occurrences: Occurrences }
 
 // Where an occurrence was counted.
@@ -81,10 +83,15 @@ pub type Tally { slots: Slots }
   }
   // Only a restore opens the way to saving, and nothing allows a second one.
   claim every pub method except [restore] { @slots.is_restored() == (old self).slots.is_restored() }
+  // The watch stays on, whatever becomes of its entry.
+  claim every pub method except [watch, stop_watching, restore] {
+    @watched() == (old self).watched()
+  }
 
 export fn Tally.new() -> Tally {
   claim result.is_intact()
   claim not result.slots.is_restored()
+  claim result.watched() is none
   claim every subsystem: Subsystem { result.total(subsystem) is none }
   claim every fault: Fault {
     every phase: Phase { result.get(fault, phase) is none }
@@ -250,6 +257,29 @@ export fn Tally.remove(edit self, fault: Fault, phase: Phase) -> Occurrences? fa
   occurrences = @slots.counters.get(place.slot)
   _ = @fold(fault, place)
   occurrences
+}
+
+// Watches a combination, in place of any other. It needn't have an entry.
+export fn Tally.watch(edit self, fault: Fault, phase: Phase) {
+  claim @watched() == Combination { fault, phase }
+  claim identical(@slots, Slots { ..old @slots, watch: @slots.watch })
+  claim never allocates
+
+  @slots.watch = pack(fault, phase)
+}
+
+export fn Tally.stop_watching(edit self) {
+  claim @watched() is none
+  claim identical(@slots, Slots { ..old @slots, watch: @slots.watch })
+  claim never allocates
+
+  @slots.watch = slots.vacant
+}
+
+// The combination that's watched, if there is one.
+export fn Tally.watched(self) -> Combination? {
+  (fault, phase) = try unpack(@slots.watch)
+  Combination { fault, phase }
 }
 
 // What a combination's entry has counted since it was made, or none if it has no entry now.

@@ -277,3 +277,13 @@ test "one flipped bit lets no call through out of turn" {
   tally.slots.restored_bits ^= bit
   expect tally.restore(erased, erased) fails OutOfTurn.already_restored
 }
+
+test "a damaged tally can still watch and stop watching" {
+  var tally = full_of(:minor)
+  tally.slots.links.fill(0xff)
+  before = tally
+  tally.watch(boiler(:minor), :heating)
+  expect tally.watched() == Combination { fault: boiler(:minor), phase: :heating }
+  tally.stop_watching()
+  expect tally == before
+}

@@ -50,7 +50,10 @@ pub data Slots {
   // totals have to be inside this one: beside it, they'd take a tally from 512 bytes to 576.
   totals: Totals,
 
-  // Whether the tally has been restored, eight times over. It's here for the same reason.
+  // The key that's watched, whether or not it has an entry. It's here for the same reason.
+  watch: u16,
+
+  // Whether the tally has been restored, eight times over.
   restored_bits: u8,
 }
 
@@ -65,6 +68,7 @@ pub fn Slots.new() -> Slots {
     keys: [vacant; capacity],
     links: [end_of_chain; capacity],
     totals: Totals.new(),
+    watch: vacant,
     restored_bits: 0,
   }
 }

@@ -104,6 +104,7 @@ export fn Tally.new() -> Tally {
 // that fails has counted the occurrence in its subsystem's total, so don't repeat it.
 export fn Tally.record(edit self, fault: Fault, phase: Phase, time: u32) -> Outcome fails Damage {
   spec was_sound = (old self).check() succeeds
+  spec is_watched = (old self).is_watching(fault, phase)
 
   claim if was_sound { succeeds }
 
@@ -139,11 +140,12 @@ export fn Tally.record(edit self, fault: Fault, phase: Phase, time: u32) -> Outc
     }
   }
 
-  // A serious entry can still be found, unless the new fault is more serious still.
+  // A serious entry can still be found, unless the new fault is more serious still, or is as
+  // serious and watched.
   claim if was_sound {
     every other: Fault, other_phase: Phase {
       if other.severity != :minor
-          and Int(other.severity) >= Int(fault.severity)
+          and Int(other.severity) >= Int(fault.severity) + Int(is_watched)
           and (old self).get(other, other_phase) is some(before) {
         @get(other, other_phase) is some(after) and after.count >= before.count
       }
@@ -161,12 +163,13 @@ export fn Tally.record(edit self, fault: Fault, phase: Phase, time: u32) -> Outc
     identical(@slots, Slots { ..old @slots, totals: @slots.totals })
   }
 
-  // A serious entry stays, with its counts, unless the new fault is more serious still.
+  // A serious entry stays, with its counts, unless the new fault is more serious still, or is as
+  // serious and watched.
   claim every slot, held in old @slots.keys {
     if held != pack(fault, phase)
         and unpack(held) is some((other, _))
         and other.severity != :minor
-        and Int(other.severity) >= Int(fault.severity) {
+        and Int(other.severity) >= Int(fault.severity) + Int(is_watched) {
       @slots.has_entry(held, (old self).slots.counters.get(slot))
     }
   }
@@ -178,21 +181,24 @@ export fn Tally.record(edit self, fault: Fault, phase: Phase, time: u32) -> Outc
     }
   }
 
-  // Of the entries that are as serious as the evicted one, none has been quiet for longer.
+  // Of the entries that are as serious as the evicted one, none has been quiet for longer, apart
+  // from the watched one.
   claim if succeeds and result is :replaced(evicted) {
     every slot in 0..capacity {
       if (old self).entry_in(slot) is some(other)
-          and other.fault.severity == evicted.fault.severity {
+          and other.fault.severity == evicted.fault.severity
+          and not (old self).is_watching(other.fault, other.phase) {
         other.occurrences.last >= evicted.occurrences.last
       }
     }
   }
 
-  // A fault goes without an entry only if no slot is vacant, and no entry is minor or less serious.
+  // A fault goes without an entry only if no slot is vacant, and no entry is less serious, or is
+  // minor and not watched.
   claim if succeeds and result is :folded {
     every held in old @slots.keys {
-      unpack(held) is some((other, _))
-        and other.severity != :minor
+      unpack(held) is some((other, other_phase))
+        and (other.severity != :minor or (old self).is_watching(other, other_phase))
         and Int(other.severity) >= Int(fault.severity)
     }
   }
@@ -259,7 +265,8 @@ export fn Tally.remove(edit self, fault: Fault, phase: Phase) -> Occurrences? fa
   occurrences
 }
 
-// Watches a combination, in place of any other. It needn't have an entry.
+// Watches a combination, in place of any other. It needn't have an entry. When it occurs, it gets
+// one unless every entry is more serious, and only a more serious fault can evict that.
 export fn Tally.watch(edit self, fault: Fault, phase: Phase) {
   claim @watched() == Combination { fault, phase }
   claim identical(@slots, Slots { ..old @slots, watch: @slots.watch })
@@ -454,7 +461,7 @@ inline fn Tally.add(edit self, fault: Fault, phase: Phase, occurrences: Occurren
     }
 
     held = @entry_in(weakest) else fail Damage { flaw: :bad_key, slot: weakest }
-    if not may_evict(fault.severity, held.fault.severity) {
+    if not @gives_way(held, fault, phase) {
       @slots.totals.add(fault, occurrences)
       return :folded
     }
@@ -471,6 +478,17 @@ inline fn Tally.add(edit self, fault: Fault, phase: Phase, occurrences: Occurren
     @slots.totals.add(fault, occurrences)
     fail damage
   }
+}
+
+// Whether an entry is evicted for a new fault. A watch only decides between equals, so it never
+// costs a more serious entry.
+fn Tally.gives_way(self, held: Entry, fault: Fault, phase: Phase) -> Bool {
+  if held.fault.severity == fault.severity {
+    if @slots.is_watched(pack(fault, phase)) { return true }
+    if @slots.is_watched(pack(held.fault, held.phase)) { return false }
+  }
+
+  may_evict(fault.severity, held.fault.severity)
 }
 
 // Minor faults take turns, so that the table stays current. Among worse ones the earlier stays,
@@ -504,6 +522,10 @@ internal spec fn Tally.is_intact(self) -> Bool {
 }
 
 internal spec fn Tally.is_saved_in(self, save: AreaBytes) -> Bool { is_save_of(save, @slots) }
+
+spec fn Tally.is_watching(self, fault: Fault, phase: Phase) -> Bool {
+  @watched() == Combination { fault, phase }
+}
 
 // Whether `get` finds each entry that it found in `before`, with the same counts, apart from one.
 spec fn Tally.finds_entries_of(self, before: Tally, except: Fault, except_phase: Phase) -> Bool {

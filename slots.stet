@@ -83,6 +83,12 @@ pub fn home_of(key: u16) -> Slot { Int((u32(key) *% 0x9e37_79b1) >> (32 - slot_b
 
 pub fn Slots.is_vacant(self, slot: Slot) -> Bool { @keys[slot] == vacant }
 
+// The check doesn't cover the watch, so one that has been damaged into no key at all counts as
+// none.
+fn Slots.has_watch(self) -> Bool { level_of(@watch) > 0 }
+
+pub fn Slots.is_watched(self, key: u16) -> Bool { @has_watch() and key == @watch }
+
 pub fn Slots.find(self, key: u16) -> Place? fails Damage {
   claim if succeeds and result is some(place) { @keys[place.slot] == key and @is_place(place) }
 
@@ -140,13 +146,22 @@ pub fn Slots.place_of(self, slot: Slot) -> Place fails Damage {
 }
 
 // The slot that's least worth keeping: a vacant one if there is one, or else the least serious
-// entry. Between equals it's the one that has been quiet the longest, and then the lowest key.
+// entry. Between equals it's one that isn't watched, then the one that has been quiet the longest,
+// and then the lowest key.
 pub fn Slots.weakest(self) -> Slot {
   claim every key in @keys { level_of(@keys[result]) <= level_of(key) }
   claim every slot, key in @keys {
     level_of(key) > level_of(@keys[result])
-      or (@counters.lasts[result], @keys[result]) <= (@counters.lasts[slot], key)
+      or (Int(@is_watched(@keys[result])), @counters.lasts[result], @keys[result])
+        <= (Int(@is_watched(key)), @counters.lasts[slot], key)
   }
+
+  // With no watch, a scan that doesn't look for it takes a sixth off the time to fold a fault.
+  if @has_watch() { @lowest_ranked(heeds_watch: true) } else { @lowest_ranked(heeds_watch: false) }
+}
+
+inline fn Slots.lowest_ranked(self, heeds_watch: Bool) -> Slot {
+  proved require heeds_watch == @has_watch()
 
   // Each slot's rank is one number that ends with the slot, so the scan needs no branches.
   var lowest = Int.max_value()
@@ -155,8 +170,11 @@ pub fn Slots.weakest(self) -> Slot {
     invariant every seen in 0..slot { lowest <= @rank_of(seen) }
     invariant lowest == if slot == 0 { Int.max_value() } else { @rank_of(lowest % capacity) }
 
-    rank =
-      (level_of(key) << 53) + (Int(@counters.lasts[slot]) << 21) + (Int(key) << slot_bits) + slot
+    rank = (level_of(key) << 54)
+      + (Int(heeds_watch and key == @watch) << 53)
+      + (Int(@counters.lasts[slot]) << 21)
+      + (Int(key) << slot_bits)
+      + slot
     lowest = min(lowest, rank)
   }
 
@@ -426,7 +444,8 @@ pub spec fn Slots.is_place(self, place: Place) -> Bool {
 }
 
 spec fn Slots.rank_of(self, slot: Slot) -> Int {
-  (level_of(@keys[slot]) << 53)
+  (level_of(@keys[slot]) << 54)
+    + (Int(@is_watched(@keys[slot])) << 53)
     + (Int(@counters.lasts[slot]) << 21)
     + (Int(@keys[slot]) << slot_bits)
     + slot

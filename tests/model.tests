@@ -1,12 +1,14 @@
 // Compares the tally with a plain version, which keeps every occurrence in lists.
-import faulttally { Entry, Fault, Occurrences, Outcome, Phase, Severity, Subsystem, Tally, Total }
+import faulttally {
+  Combination, Entry, Fault, Occurrences, Outcome, Phase, Severity, Subsystem, Tally, Total,
+}
 import random
 import ./storage { Storage }
 
 // Occurrences that all came at one time. Nothing limits the count.
 data Burst { time: u32, count: Int }
 data History { fault: Fault, phase: Phase, bursts: List<Burst> }
-data Model { kept: List<History> = [], folded: List<History> = [] }
+data Model { kept: List<History> = [], folded: List<History> = [], watched: Combination? = none }
 
 fn summary(bursts: [Burst]) -> Occurrences {
   in_order = bursts.map(burst => burst.time).sorted()
@@ -23,6 +25,19 @@ fn History.entry(self) -> Entry {
 
 fn History.worth(self) -> (Int, u32, Int, u8, Int) {
   (Int(@fault.severity), summary(@bursts).last, Int(@fault.subsystem), @fault.code, Int(@phase))
+}
+
+fn Model.is_watching(self, history: History) -> Bool {
+  @watched == Combination { fault: history.fault, phase: history.phase }
+}
+
+// The watched entry is passed over while there's another that's no more serious.
+fn Model.next_to_go(self) -> Size {
+  others = @kept.filter(history => not @is_watching(history))
+  other = others.min_by(history => history.worth()) else panic("only one is watched")
+  @kept.find_where(history => Int(history.fault.severity) < Int(other.fault.severity))
+    else @find(other.fault, other.phase)
+    else panic("it's kept")
 }
 
 fn Model.find(self, fault: Fault, phase: Phase) -> Size? {
@@ -51,9 +66,17 @@ fn Model.admit(edit self, newcomer: History) -> Outcome {
     return :added
   }
 
-  at = @kept.find_min_by(history => history.worth()) else panic("the model is full")
-  held = @kept[at].fault.severity
-  if held == :minor or Int(held) < Int(newcomer.fault.severity) {
+  at = @next_to_go()
+  (held, arriving) = (@kept[at].fault.severity, newcomer.fault.severity)
+  gives_way = if @is_watching(newcomer) {
+    Int(held) <= Int(arriving)
+  } else if @is_watching(@kept[at]) {
+    Int(held) < Int(arriving)
+  } else {
+    held == :minor or Int(held) < Int(arriving)
+  }
+
+  if gives_way {
     @kept.push(newcomer)
     return :replaced(@fold(at))
   }
@@ -84,12 +107,31 @@ fn draw_combinations(edit rng: random.Rng, variety: Variety) -> List<(Fault, Pha
   })
 }
 
+// Watches a combination in both, or now and then stops watching.
+fn change_watch(edit rng: random.Rng, edit tally: Tally, edit model: Model, next: Combination) {
+  if rng.below(4) == 0 {
+    tally.stop_watching()
+    model.watched = none
+  } else {
+    tally.watch(next.fault, next.phase)
+    model.watched = next
+  }
+}
+
+// One call in this many changes the watch, unless it's 0.
+const watch_periods = [0, 5, 60]
+
 test "the tally agrees with plain lists" (seed: u32, variety: Variety, is_clock_coarse: Bool) {
+  watch_period = each(watch_periods)
   var rng = random.new(seed), tally = Tally.new(), model = Model {}, recorded = [0; 8]
   combinations = draw_combinations(edit rng, variety)
 
   for _ in 0..400 {
     (fault, phase) = combinations[rng.below(variety)]
+    if watch_period > 0 and rng.below(watch_period) == 0 {
+      change_watch(edit rng, edit tally, edit model, Combination { fault, phase })
+    }
+
     if rng.below(10) == 0 {
       expect tally.remove(fault, phase) == model.remove(fault, phase)
     } else {
@@ -101,6 +143,7 @@ test "the tally agrees with plain lists" (seed: u32, variety: Variety, is_clock_
     }
 
     expect tally.check() succeeds
+    expect tally.watched() == model.watched
     for kept in model.kept {
       expect tally.get(kept.fault, kept.phase) == summary(kept.bursts)
     }

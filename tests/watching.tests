@@ -1,5 +1,7 @@
 // Watching one fault, as the firmware sees it.
-import faulttally { Combination, Fault, Phase, Severity, Subsystem, Tally }
+import faulttally {
+  Combination, Entry, Fault, Occurrences, Phase, Severity, Subsystem, Tally, Total,
+}
 import ./storage { Storage, have_same_contents }
 
 fn fault(severity: Severity, subsystem: Subsystem, code: Int) -> Fault {
@@ -7,8 +9,16 @@ fn fault(severity: Severity, subsystem: Subsystem, code: Int) -> Fault {
 }
 
 fn water(code: Int) -> Fault { fault(:minor, :water, code) }
+fn power(code: Int) -> Fault { fault(:minor, :power, code) }
+fn seen(count: u16, first: u32, last: u32) -> Occurrences { Occurrences { count, first, last } }
+
+fn single(fault: Fault, time: u32) -> Entry {
+  Entry { fault, phase: :idle, occurrences: seen(1, time, time) }
+}
 
 const drip = fault(:minor, :pump, 7)
+const drips = Entry { fault: drip, phase: :extraction, occurrences: seen(2, 10, 20) }
+const watching_drip = Combination { fault: drip, phase: :extraction }
 
 fn restart(storage: Storage = Storage {}) -> Tally {
   var tally = Tally.new()
@@ -32,4 +42,99 @@ test "one combination is watched at a time, and that changes no entry or total" 
     tally.stop_watching()
     expect tally.watched() is none and have_same_contents(tally, before)
   }
+}
+
+fn after_a_flood() -> Tally {
+  var tally = restart()
+  expect tally.watched() is none
+  tally.watch(drip, :extraction)
+  for time in [10, 20] { _ = tally.record(drip, :extraction, u32(time)) }
+  for code in 0..31 {
+    expect tally.record(power(code), :idle, u32(100 + code)) == :added
+  }
+
+  expect tally.record(power(31), :idle, 131) == :replaced(single(power(0), 100))
+  tally
+}
+
+test "the watched entry outlasts a flood, however long it's been quiet" {
+  tally = after_a_flood()
+  expect tally.get(drip, :extraction) == seen(2, 10, 20) and tally.total(:pump) is none
+  expect tally.total(:power)?.occurrences == seen(1, 100, 100)
+}
+
+test "an entry that's no longer watched is evicted like any other" {
+  var tally = after_a_flood()
+  if each(true, false) { tally.stop_watching() } else { tally.watch(drip, :idle) }
+  expect tally.record(water(1), :idle, 200) == :replaced(drips)
+  expect tally.total(:pump)?.occurrences == seen(2, 10, 20)
+}
+
+// Pump fault n occurs once, at the time 100 + n.
+fn record_pumps(edit tally: Tally, severity: Severity, count: Int) {
+  for code in 0..count {
+    _ = tally.record(fault(severity, :pump, code), :idle, u32(100 + code))
+  }
+}
+
+test "a watched fault gets into a table that's full of its equals" {
+  severity = each(Severity.serious, Severity.critical)
+  chased = fault(severity, :boiler, 9)
+  var tally = restart()
+  record_pumps(edit tally, severity, 32)
+  expect tally.record(chased, :idle, 200) == :folded
+  tally.watch(chased, :idle)
+  expect tally.get(chased, :idle) is none
+
+  expect tally.record(chased, :idle, 210) == :replaced(single(fault(severity, :pump, 0), 100))
+  expect tally.get(chased, :idle) == seen(1, 210, 210)
+  expect tally.total(:boiler) == Total { occurrences: seen(1, 200, 200), worst: severity }
+  expect tally.total(:pump) == Total { occurrences: seen(1, 100, 100), worst: severity }
+}
+
+test "a watched fault never evicts a more serious one" {
+  (severity, held) = each(
+    (Severity.minor, Severity.serious),
+    (Severity.minor, Severity.critical),
+    (Severity.serious, Severity.critical),
+  )
+  chased = fault(severity, :boiler, 9)
+  var tally = restart()
+  record_pumps(edit tally, held, 32)
+  tally.watch(chased, :idle)
+  expect tally.record(chased, :idle, 200) == :folded
+  expect tally.total(:boiler) == Total { occurrences: seen(1, 200, 200), worst: severity }
+  expect tally.total(:pump) is none
+}
+
+test "the only minor entry, if it's watched, gives way just to a more serious fault" {
+  var tally = restart()
+  tally.watch(water(3), :idle)
+  _ = tally.record(water(3), :idle, 10)
+  record_pumps(edit tally, :serious, 31)
+  expect tally.record(water(4), :idle, 200) == :folded
+  expect tally.record(fault(:serious, :steam, 1), :idle, 210) == :replaced(single(water(3), 10))
+  expect tally.total(:water) == Total { occurrences: seen(2, 10, 200), worst: :minor }
+  expect tally.watched() == Combination { fault: water(3), phase: :idle }
+}
+
+test "a watched serious entry is the last that critical faults evict" {
+  quietest = fault(:serious, :pump, 0)
+  var tally = restart()
+  tally.watch(quietest, :idle)
+  record_pumps(edit tally, :serious, 32)
+  for code in 0..31 {
+    _ = tally.record(fault(:critical, :boiler, code), :idle, 200)
+  }
+
+  expect tally.record(fault(:serious, :steam, 1), :idle, 300) == :folded
+  expect tally.record(fault(:critical, :steam, 1), :idle, 300) == :replaced(single(quietest, 100))
+}
+
+test "a repair leaves the watch on" {
+  var tally = after_a_flood()
+  expect tally.remove(drip, :extraction) == seen(2, 10, 20)
+  expect tally.total(:pump)?.occurrences == seen(2, 10, 20) and tally.watched() == watching_drip
+  expect tally.record(drip, :extraction, 300) == :added
+  expect tally.get(drip, :extraction) == seen(1, 300, 300)
 }

@@ -31,7 +31,7 @@ pub fn newest(a: AreaBytes, b: AreaBytes) -> Area? {
 // Saves' numbers wrap around, so the later is the one that's ahead by less than half the circle.
 fn is_later(number: u32, other: u32) -> Bool { 0 < number -% other < 0x8000_0000 }
 
-// Returns none if the newest good save already has the table's entries and totals.
+// Returns none if the newest good save already has the table's entries, totals and watch.
 pub fn next_save(slots: Slots, a: AreaBytes, b: AreaBytes) -> Save? {
   claim (result is none) == (newest_save(a, b) is some(kept) and matches(kept, slots))
   claim if slots.is_sound() and result is some(save) {

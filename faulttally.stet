@@ -18,7 +18,7 @@ part restoring, proofs/merging
 import ./areas { newest, newest_save, next_save, state_of }
 import ./counters { is_sum, once, together }
 import ./fault as faults { level_of, pack, unpack }
-import ./saves { decode, is_save_of, is_whole }
+import ./saves { decode, has_watch_of, is_save_of, is_whole }
 import ./slots { Place, Slots }
 import ./totals { has_absorbed }
 
@@ -357,7 +357,8 @@ pub fn Tally.entries(self) -> List<Entry> fails Damage {
 // that could be in that slot, or zeroed in a slot with no links.
 export fn Tally.check(self) fails Damage { @slots.check() }
 
-// Takes in the newest good save, if there is one, and keeps what has been recorded so far.
+// Takes in the newest good save, if there is one, and keeps what has been recorded so far. It takes
+// the saved watch too, unless the tally already has one.
 export fn Tally.restore(edit self, a: AreaBytes, b: AreaBytes) -> Restored
     fails Damage | OutOfTurn {
   claim if not ((old self).check() succeeds) {
@@ -375,9 +376,16 @@ export fn Tally.restore(edit self, a: AreaBytes, b: AreaBytes) -> Restored
     @has_merged(Tally { slots: decode(save) }, old self)
   }
 
-  // An empty tally gets just what was saved.
+  // An empty tally gets just the entries and totals that were saved.
   claim if succeeds and (old self).is_empty() and newest_save(a, b) is some(save) {
-    @is_saved_in(save)
+    is_save_of(save, @slots)
+  }
+
+  // It keeps its own watch, or else gets the saved one.
+  claim if succeeds and (old self).watched() is none and newest_save(a, b) is some(save) {
+    has_watch_of(save, @slots)
+  } else {
+    @watched() == (old self).watched()
   }
 
   claim if newest_save(a, b) is none {
@@ -521,7 +529,9 @@ internal spec fn Tally.is_intact(self) -> Bool {
   @check() succeeds and @slots.totals.is_intact() and @slots.has_counts()
 }
 
-internal spec fn Tally.is_saved_in(self, save: AreaBytes) -> Bool { is_save_of(save, @slots) }
+internal spec fn Tally.is_saved_in(self, save: AreaBytes) -> Bool {
+  is_save_of(save, @slots) and has_watch_of(save, @slots)
+}
 
 spec fn Tally.is_watching(self, fault: Fault, phase: Phase) -> Bool {
   @watched() == Combination { fault, phase }

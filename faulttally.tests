@@ -287,3 +287,19 @@ test "a damaged tally can still watch and stop watching" {
   tally.stop_watching()
   expect tally == before
 }
+
+test "a watch that's damaged into no key counts as none, and doesn't spoil the save" {
+  var damaged = full_of(:minor), tally = Tally.new()
+  damaged.slots.watch = 0x3fff
+  expect damaged.watched() is none
+  a = first_save(damaged)
+  expect tally.restore(a, erased).used == :a and tally.watched() is none
+  tally.stop_watching()
+  expect tally.save(a, erased) is none
+
+  // Nor does it stand in the way of a saved watch.
+  tally.watch(boiler(:minor), :idle)
+  b = tally.save(a, erased)?.bytes else panic("there's something to write")
+  _ = damaged.restore(a, b)
+  expect damaged.watched() == Combination { fault: boiler(:minor), phase: :idle }
+}

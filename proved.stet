@@ -72,7 +72,9 @@ spec fn came_from(tally: Tally, save: AreaBytes?) -> Bool {
 }
 
 spec fn have_same_contents(one: Tally, other: Tally) -> Bool {
-  (every fault: Fault, phase: Phase {
-    one.get(fault, phase) returns found and other.get(fault, phase) returns also and found == also
-  }) and every subsystem: Subsystem { one.total(subsystem) == other.total(subsystem) }
+  one.watched() == other.watched()
+    and (every fault: Fault, phase: Phase {
+      one.get(fault, phase) returns found and other.get(fault, phase) returns also and found == also
+    })
+    and every subsystem: Subsystem { one.total(subsystem) == other.total(subsystem) }
 }

@@ -12,10 +12,12 @@ fn Tally.start_from(edit self, save: AreaBytes) fails Damage {
   claim succeeds and @check() succeeds
   claim if (old self).is_intact() { @is_intact() }
   claim @has_merged(saved, old self)
-  claim if (old self).is_empty() { self == saved }
+  claim if (old self).is_empty() { @slots == Slots { ..saved.slots, watch: @slots.watch } }
+  claim @slots.watch == if start_up.has_watch() { start_up.watch } else { saved.slots.watch }
 
   var waiting = copy @slots  // With `replace`, the stack would hold a third table.
   @slots = decode(save)
+  if waiting.has_watch() { @slots.watch = waiting.watch }
   @combine_totals(waiting)
   @combine_entries(edit waiting)
   spec (combined, others) = (self, waiting)

@@ -6,7 +6,7 @@ part proofs/rows
 import crc
 import ./checksum { checksum }
 import ./counters { Occurrences }
-import ./fault { Severity, Subsystem, level_of }
+import ./fault { Severity, Subsystem, level_of, unpack }
 import ./slots { Slots, capacity }
 import ./totals { Total }
 
@@ -18,6 +18,7 @@ pub type AreaBytes = [u8; area_size]
 const format_at = 1
 const number_at = 4
 const rows_at = 8
+const watch_at = 488  // Saves from before there was a watch have zeros here, which is none.
 const checksum_at = 507
 pub const last_at = area_size - 1
 
@@ -50,6 +51,7 @@ pub fn encode(slots: Slots, number: u32, stamp: u8) -> AreaBytes {
   bytes[0] = stamp
   bytes[format_at..number_at].copy_from(format)
   bytes.store_le32(number_at, number)
+  bytes.store_le16(watch_at, slots.watch)
   bytes[last_at] = stamp
   bytes.store_le32(checksum_at, checksum(bytes[..checksum_at]))
   prove every at in 0..row_count { read_row(bytes, at) == row_for(slots, at) }
@@ -82,12 +84,14 @@ fn has_proper_label(bytes: AreaBytes, at: RowIndex) -> Bool {
 
 pub fn number_of(save: AreaBytes) -> u32 { save.load_le32(number_at) }
 
+pub fn watch_in(save: AreaBytes) -> u16 { save.load_le16(watch_at) }
+
 // Builds the table that a whole save describes.
 pub fn decode(save: AreaBytes) -> Slots {
   proved require is_whole(save)
 
   claim result.is_sound() and result.has_counts() and result.totals.is_intact()
-  claim is_save_of(save, result)
+  claim is_save_of(save, result) and result.watch == watch_in(save)
 
   var slots = Slots.new()
   for at in 0..capacity {
@@ -108,12 +112,14 @@ pub fn decode(save: AreaBytes) -> Slots {
     if total_in(save, subsystem) is some(total) { slots.totals.combine(subsystem, total) }
   }
 
+  slots.watch = watch_in(save)
   slots
 }
 
-// Whether a save has just a table's entries and totals, whichever slots they're in.
+// Whether a save has just a table's watch, entries and totals, whichever slots they're in.
 pub fn matches(save: AreaBytes, slots: Slots) -> Bool {
-  (Subsystem.all.all(subsystem => total_in(save, subsystem) == slots.totals.get(subsystem)))
+  unpack(watch_in(save)) == unpack(slots.watch)
+    and (Subsystem.all.all(subsystem => total_in(save, subsystem) == slots.totals.get(subsystem)))
     and every at in 0..capacity {
       (saved, held) = (read_row(save, at), row_for(slots, at))
       (saved.is_empty() or any slot in 0..capacity { row_for(slots, slot) == saved })
@@ -166,6 +172,10 @@ fn write_row(edit bytes: AreaBytes, at: RowIndex, row: Row) {
 pub spec fn is_save_of(save: AreaBytes, slots: Slots) -> Bool {
   (every key: u16 { entry_before(save, key, capacity) == slots.stored(key) })
     and every subsystem: Subsystem { total_in(save, subsystem) == slots.totals.get(subsystem) }
+}
+
+pub spec fn has_watch_of(save: AreaBytes, slots: Slots) -> Bool {
+  unpack(watch_in(save)) == unpack(slots.watch)
 }
 
 // What the rows before `end` have for a key.

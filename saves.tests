@@ -24,6 +24,12 @@ test "a save has the documented layout" {
   expect codec.hex(encode(sample(), 0x0102_0304, 2)) == expected
 }
 
+test "a save's watch has the documented place" {
+  save = encode(Slots { ..sample(), watch: stall }, 0x0102_0304, 2)
+  expect save[..488] == encode(sample(), 0x0102_0304, 2)[..488]
+  expect codec.hex(save[488..]) == "1488" + "00".repeat(17) + "9fa283ee02"
+}
+
 test "a save gives back its number, entries and totals" (number: u32) {
   save = encode(sample(), number, 1)
   expect is_whole(save) and number_of(save) == number
@@ -86,7 +92,7 @@ test "a full table whose keys all collide is rebuilt, and matches in any order" 
 test "a save doesn't match a table that differs in any one field" {
   var changed = sample()
   (slot, water) = (slots.home_of(stall), Int(Subsystem.water))
-  match each(0..8) {
+  match each(0..9) {
     0 => changed.keys[slot] += 1
     1 => changed.counters.counts[slot] += 1
     2 => changed.counters.firsts[slot] += 1
@@ -94,6 +100,7 @@ test "a save doesn't match a table that differs in any one field" {
     4 => changed.totals.counters.counts[water] -= 1
     5 => changed.totals.counters.firsts[water] += 1
     6 => changed.totals.counters.lasts[water] += 1
+    7 => changed.watch = stall
     else => changed.totals.severities[water] = 1
   }
 

@@ -85,7 +85,7 @@ pub fn Slots.is_vacant(self, slot: Slot) -> Bool { @keys[slot] == vacant }
 
 // The check doesn't cover the watch, so one that has been damaged into no key at all counts as
 // none.
-fn Slots.has_watch(self) -> Bool { level_of(@watch) > 0 }
+pub fn Slots.has_watch(self) -> Bool { level_of(@watch) > 0 }
 
 pub fn Slots.is_watched(self, key: u16) -> Bool { @has_watch() and key == @watch }
 

@@ -20,14 +20,14 @@ pub proof fn changed_byte_spoils(save: AreaBytes, changed: AreaBytes, at: Size, 
 pub proof fn matching_is_exact(save: AreaBytes, slots: Slots) {
   require is_whole(save), slots.is_sound(), slots.has_counts()
 
-  claim matches(save, slots) == is_save_of(save, slots)
+  claim matches(save, slots) == (is_save_of(save, slots) and has_watch_of(save, slots))
 
   prove every key: u16 { is_looked_up(save, key, capacity) } by { looks_up(save, key, capacity) }
   prove every slot, key in slots.keys {
     slots.is_vacant(slot) or slots.stored(key) == slots.counters.get(slot)
   }
 
-  if is_save_of(save, slots) {
+  if is_save_of(save, slots) and has_watch_of(save, slots) {
     prove every at in 0..capacity {
       read_row(save, at).is_empty()
         or any slot in 0..capacity { row_for(slots, slot) == read_row(save, at) }

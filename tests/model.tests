@@ -213,6 +213,7 @@ fn History.arrival(self) -> (u32, Int, Int, u8, Int) {
 }
 
 fn restored(take saved: Model, start_up: Model) -> Model {
+  saved.watched = start_up.watched else saved.watched
   saved.folded += start_up.folded
   var others = List<History>()
   for history in start_up.kept {
@@ -233,6 +234,7 @@ fn Model.describes(self, tally: Tally) -> Bool {
     and @kept.all(kept => tally.get(kept.fault, kept.phase) == summary(kept.bursts))
     and Subsystem.all.all(subsystem => tally.total(subsystem) == @total(subsystem))
     and tally.latest_time() == times.max()
+    and tally.watched() == @watched
 }
 
 // A tally and its model, which meet the same faults.
@@ -240,6 +242,7 @@ data Machine {
   rng: random.Rng,
   combinations: List<(Fault, Phase)>,
   time_limit: Int,
+  watch_period: Int,
   tally: Tally = Tally.new(),
   model: Model = Model {},
 }
@@ -248,7 +251,9 @@ data Machine {
 fn Machine.run(edit self) {
   for _ in 0..[0, 1, 10, 80][@rng.below(4)] {
     (fault, phase) = @combinations[@rng.below(@combinations.size)]
-    if @rng.below(10) == 0 {
+    if @watch_period > 0 and @rng.below(@watch_period) == 0 {
+      change_watch(edit @rng, edit @tally, edit @model, Combination { fault, phase })
+    } else if @rng.below(10) == 0 {
       expect @tally.remove(fault, phase) == @model.remove(fault, phase)
     } else {
       burst = Burst { time: u32(@rng.below(@time_limit)), count: 1 }
@@ -264,7 +269,8 @@ test "the tally agrees with plain lists through restarts and power cuts" (
 ) {
   var rng = random.new(seed), storage = Storage {}, saved: Model? = none
   combinations = draw_combinations(edit rng, variety)
-  var machine = Machine { rng, combinations, time_limit: if is_clock_coarse { 3 } else { 1 << 32 } }
+  time_limit = if is_clock_coarse { 3 } else { 1 << 32 }
+  var machine = Machine { rng, combinations, time_limit, watch_period: each(watch_periods) }
   for _ in 0..12 {
     machine.tally = Tally.new()
     machine.model = Model {}

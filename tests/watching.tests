@@ -1,6 +1,7 @@
 // Watching one fault, as the firmware sees it.
+import codec
 import faulttally {
-  Combination, Entry, Fault, Occurrences, Phase, Severity, Subsystem, Tally, Total,
+  Combination, Entry, Fault, Occurrences, Phase, Restored, Severity, Subsystem, Tally, Total,
 }
 import ./storage { Storage, have_same_contents }
 
@@ -137,4 +138,62 @@ test "a repair leaves the watch on" {
   expect tally.total(:pump)?.occurrences == seen(2, 10, 20) and tally.watched() == watching_drip
   expect tally.record(drip, :extraction, 300) == :added
   expect tally.get(drip, :extraction) == seen(1, 300, 300)
+}
+
+fn storage_with(tally: Tally) -> Storage {
+  var storage = Storage {}
+  expect storage.save(tally) == :a
+  storage
+}
+
+test "the watch is saved, and applies as the start-up entries arrive" {
+  var storage = storage_with(after_a_flood()), tally = Tally.new()
+  _ = tally.record(water(1), :idle, 200)
+  _ = tally.restore(storage.a, storage.b)
+  expect tally.watched() == watching_drip and tally.get(drip, :extraction) == seen(2, 10, 20)
+  expect tally.get(water(1), :idle) == seen(1, 200, 200) and tally.get(power(1), :idle) is none
+  expect tally.total(:power)?.occurrences == seen(2, 100, 101)
+  expect storage.save(tally) == :b
+  expect storage.save(tally) is none
+
+  tally.stop_watching()
+  expect storage.save(tally) == :a
+  expect restart(storage).watched() is none
+}
+
+test "a tally that's restored keeps a watch of its own" {
+  storage = storage_with(after_a_flood())
+  var tally = Tally.new()
+  tally.watch(water(1), :idle)
+  _ = tally.record(water(1), :idle, 200)
+  _ = tally.restore(storage.a, storage.b)
+  expect tally.watched() == Combination { fault: water(1), phase: :idle }
+  expect tally.get(water(1), :idle) == seen(1, 200, 200) and tally.get(drip, :extraction) is none
+  expect tally.total(:pump)?.occurrences == seen(2, 10, 20)
+}
+
+test "a watched start-up entry gets into a full save, unless all of that is more serious" {
+  (severity, chased) = (each(Severity.all), fault(:serious, :boiler, 9))
+  var saved = restart(), tally = Tally.new()
+  record_pumps(edit saved, severity, 32)
+  saved.watch(chased, :idle)
+  storage = storage_with(saved)
+  _ = tally.record(chased, :idle, 200)
+  _ = tally.restore(storage.a, storage.b)
+  expect (tally.get(chased, :idle) is none) == (severity == :critical)
+  expect (tally.total(:pump) is none) == (severity == :critical)
+}
+
+test "a save from before there was a watch still restores" {
+  // The package made these bytes then.
+  no_row = "00".repeat(12)
+  older = "0146543100000000"
+    + (no_row.repeat(26) + "14880200b00400009e070000" + no_row.repeat(13))
+    + ("00".repeat(19) + "6450e6ed01")
+  var storage = Storage {}, tally = Tally.new()
+  storage.a.copy_from(codec.from_hex(older) else panic("it's hex"))
+  expect tally.restore(storage.a, storage.b) == Restored { a: :good, b: :blank, used: :a }
+  expect tally.get(fault(:serious, :pump, 2), :extraction) == seen(2, 1200, 1950)
+  expect tally.watched() is none
+  expect storage.save(tally) is none
 }

@@ -82,6 +82,27 @@ static void test_a_power_cut_at_every_byte(void) {
   }
 }
 
+static void test_a_watch_outlasts_a_flood_and_a_restart(void) {
+  assert(!faulttally_Tally_watched(&tally).is_some);
+  faulttally_Fault chased = low_flow(200);
+  faulttally_Tally_watch(&tally, &chased, faulttally_Phase_extraction);
+  record(chased, 1600);
+  assert(save(&tally, faulttally_area_size));
+
+  start_up(&tally);
+  faulttally_CombinationOrNone watched = faulttally_Tally_watched(&tally);
+  assert(watched.is_some && watched.value.fault.code == 200);
+  assert(watched.value.phase == faulttally_Phase_extraction);
+
+  for (int code = 0; code < 100; code++) record(low_flow(code), 1700);
+  faulttally_OccurrencesOrNoneOrDamage found =
+      faulttally_Tally_get(&tally, &chased, faulttally_Phase_extraction);
+  assert(found.kind == faulttally_OccurrencesOrNoneOrDamage_ok && found.ok.is_some);
+
+  faulttally_Tally_stop_watching(&tally);
+  assert(!faulttally_Tally_watched(&tally).is_some);
+}
+
 // Every call has to return, and none may fail on a tally that has passed its check.
 static void test_every_flipped_bit(void) {
   int noticed = 0;
@@ -115,6 +136,7 @@ int main(void) {
   test_a_critical_fault_outlasts_a_flood();
   assert(faulttally_Tally_check(&tally).kind == faulttally_NothingOrDamage_ok);
   test_a_power_cut_at_every_byte();
+  test_a_watch_outlasts_a_flood_and_a_restart();
   test_every_flipped_bit();
   printf("a tally takes %zu bytes\n", sizeof tally);
 }

@@ -152,6 +152,17 @@ export fn Tally.record(edit self, fault: Fault, phase: Phase, time: u32) -> Outc
     }
   }
 
+  // No fault that's no more serious costs the watched entry, or any of its count.
+  claim if was_sound {
+    every other: Fault, other_phase: Phase {
+      if (old self).is_watching(other, other_phase)
+          and Int(other.severity) >= Int(fault.severity)
+          and (old self).get(other, other_phase) is some(before) {
+        @get(other, other_phase) is some(after) and after.count >= before.count
+      }
+    }
+  }
+
   // Even in a damaged tally, a new entry hides no other, apart from one that it evicts.
   claim if succeeds and result is :added { @finds_entries_of(old self, fault, phase) }
   claim if succeeds and result is :replaced(evicted) {
@@ -171,6 +182,39 @@ export fn Tally.record(edit self, fault: Fault, phase: Phase, time: u32) -> Outc
         and other.severity != :minor
         and Int(other.severity) >= Int(fault.severity) + Int(is_watched) {
       @slots.has_entry(held, (old self).slots.counters.get(slot))
+    }
+  }
+
+  // So does the watched entry, unless the new fault is more serious.
+  claim every slot, held in old @slots.keys {
+    if held != pack(fault, phase)
+        and unpack(held) is some((other, other_phase))
+        and (old self).is_watching(other, other_phase)
+        and Int(other.severity) >= Int(fault.severity) {
+      @slots.has_entry(held, (old self).slots.counters.get(slot))
+    }
+  }
+
+  // Whatever is watched, no entry is evicted for a less serious fault.
+  claim if succeeds and result is :replaced(evicted) {
+    Int(evicted.fault.severity) <= Int(fault.severity)
+  }
+
+  // The watched entry is the last of its severity to be evicted.
+  claim if was_sound
+      and succeeds
+      and result is :replaced(evicted)
+      and (old self).is_watching(evicted.fault, evicted.phase) {
+    every held in old @slots.keys {
+      held == pack(evicted.fault, evicted.phase)
+        or (unpack(held) is some((other, _)) and Int(other.severity) > Int(evicted.fault.severity))
+    }
+  }
+
+  // The watched fault goes without an entry only if the table is full of more serious ones.
+  claim if is_watched and succeeds and result is :folded {
+    every held in old @slots.keys {
+      unpack(held) is some((other, _)) and Int(other.severity) > Int(fault.severity)
     }
   }
 
@@ -439,6 +483,27 @@ export fn Tally.save(self, a: AreaBytes, b: AreaBytes) -> Save? fails Damage | O
 // Counts some occurrences of one combination, all in the same entry or total.
 inline fn Tally.add(edit self, fault: Fault, phase: Phase, occurrences: Occurrences) -> Outcome
     fails Damage {
+  // These four keep `record`'s proofs short. No other key's entry changes, unless it's evicted.
+  claim if (old self).check() succeeds and succeeds {
+    every other: u16 {
+      if result is :replaced(evicted) and other == pack(evicted.fault, evicted.phase) {
+        (old self).slots.stored(other) == evicted.occurrences and @slots.stored(other) is none
+      } else {
+        other == pack(fault, phase) or @slots.stored(other) == (old self).slots.stored(other)
+      }
+    }
+  }
+
+  claim every slot, held in old @slots.keys {
+    held == slots.vacant
+      or held == pack(fault, phase)
+      or (succeeds and result is :replaced(evicted) and held == pack(evicted.fault, evicted.phase))
+      or @slots.has_entry(held, (old self).slots.counters.get(slot))
+  }
+
+  claim if succeeds and result is :replaced(evicted) { (old self).gives_way(evicted, fault, phase) }
+  claim if (old self).check() succeeds { @keeps_entry_flags(old self) }
+
   // These are what a restore needs. The rest are on `record`.
   claim if (old self).check() succeeds {
     succeeds and @check() succeeds and @has_taken(old self, pack(fault, phase), occurrences)
@@ -480,6 +545,7 @@ inline fn Tally.add(edit self, fault: Fault, phase: Phase, occurrences: Occurren
     proof refilled(old self, emptied, self, spare, key, weakest)
     proof eviction_keeps_flags(old self, self, held)
     proof eviction_takes_in(old self, self, held, key, occurrences)
+    proof eviction_keeps_entries(old @slots, emptied, @slots, weakest)
     :replaced(held)
   } catch damage {
     // A total needs no links, so it can take what a damaged table can't.
@@ -534,7 +600,9 @@ internal spec fn Tally.is_saved_in(self, save: AreaBytes) -> Bool {
 }
 
 spec fn Tally.is_watching(self, fault: Fault, phase: Phase) -> Bool {
-  @watched() == Combination { fault, phase }
+  claim result == (@watched() == Combination { fault, phase })
+
+  @slots.is_watched(pack(fault, phase))
 }
 
 // Whether `get` finds each entry that it found in `before`, with the same counts, apart from one.
@@ -610,6 +678,17 @@ proof fn eviction_keeps_flags(before: Tally, after: Tally, evicted: Entry) {
   }
 
   claim after.keeps_entry_flags(before)
+}
+
+// The newcomer takes a vacant slot, so it disturbs nothing that the removal kept.
+proof fn eviction_keeps_entries(before: Slots, emptied: Slots, after: Slots, evicted: Slot) {
+  require emptied.has_entries_of(before, evicted)
+  require every slot, key in emptied.keys {
+    key == slots.vacant
+      or (after.keys[slot] == key and after.counters.get(slot) == emptied.counters.get(slot))
+  }
+
+  claim after.has_entries_of(before, evicted)
 }
 
 // All of a subsystem's occurrences, in its entries and in its total.

@@ -130,12 +130,13 @@ spec fn Tally.has_merged(self, saved: Tally, start_up: Tally) -> Bool {
 }
 
 // Whether a key's entry has just these occurrences. It may only go without one if the table is
-// full of entries that are at least as serious, and its total has counted at least as many.
+// full of entries that are at least as serious, or more serious if it's watched, and its total has
+// counted at least as many.
 spec fn Tally.accounts_for(self, key: u16, expected: Occurrences?) -> Bool {
   @slots.stored(key) == expected
     or (expected is some(folded)
       and @slots.stored(key) is none
-      and @slots.is_full_of(level_of(key))
+      and @slots.is_full_of(level_of(key) + Int(@slots.is_watched(key)))
       and every subsystem: Subsystem {
         if faults.is_key_of(key, subsystem) { @total_count(Int(subsystem)) >= folded.count }
       })

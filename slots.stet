@@ -189,6 +189,12 @@ pub fn Slots.insert(edit self, key: u16, occurrences: Occurrences, spare: Slot) 
     @count_for(subsystem)
       == (old self).count_for(subsystem)
         + if is_key_of(key, subsystem) { Int(occurrences.count) } else { 0 }
+  } by {
+    one_slot_changed(
+      old self,
+      self,
+      if (old self).is_vacant(home_of(key)) { home_of(key) } else { spare },
+    )
   }
 
   claim if level_of(key) > 0 and (old self).stored(key) is none {
@@ -204,7 +210,6 @@ pub fn Slots.insert(edit self, key: u16, occurrences: Occurrences, spare: Slot) 
   @keys[slot] = key
   @counters.set(slot, occurrences)
   if slot != home { @link_after(home, slot) }
-  proof one_slot_changed(old self, self, slot)
 }
 
 // Removes the key that `find` found, and returns the slot that ends up vacant. A table that fails

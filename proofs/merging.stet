@@ -7,6 +7,7 @@ part of faulttally
 spec fn Tally.has_taken(self, before: Tally, key: u16, more: Occurrences) -> Bool {
   opaque
   @totals_only_grew(before)
+    and @slots.watch == before.slots.watch
     and (if before.is_intact() and (more.count > 0 or before.slots.stored(key) is not none) {
       @is_intact()
     } else {
@@ -78,7 +79,8 @@ proof fn eviction_takes_in(
   }
 
   require before.slots.is_full_of(level_of(gone)), after.stays_full(before)
-  require after.totals_only_grew(before)
+  require after.totals_only_grew(before), after.slots.watch == before.slots.watch
+  require if before.slots.is_watched(gone) { after.slots.is_full_of(level_of(gone) + 1) }
   require after.total_count(Int(evicted.fault.subsystem)) >= evicted.occurrences.count
   require if before.is_intact() and more.count > 0 { after.is_intact() }
 

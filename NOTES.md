@@ -25,9 +25,6 @@
 - An entry that a restore has combined can still be evicted by a start-up entry that arrives after it, and so can one that has just arrived.
 - The latest time leaves out a slot whose key can't be read, as `each_entry` does.
 - An entry whose count was damaged to zero can be saved, but isn't restored. The rest of the save is good.
-- A tally watches at most one combination. Watching, stopping and asking never fail, even if the tally is damaged, and change no entry or total.
-- A watched combination that has no entry evicts the least serious one, if that's no more serious than itself.
-- The watched entry is the last of its severity to be evicted, and gives way only to a more serious fault. Removing or evicting it leaves the watch on.
-- A change to the watch alone is something to save. A restore takes the saved watch, unless the tally has one, before the start-up entries arrive. An older save has none.
-- A tally that stopped watching before it's restored has no watch, so it takes the saved one.
+- Watching, stopping and asking work even if the tally is damaged.
 - A watch that's damaged so that it names no combination counts as none, in a tally or in a save. It neither fails the check nor spoils the save.
+- A saved watch doesn't apply until the restore, so start-up occurrences of its combination that were folded before then stay in the total.

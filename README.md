@@ -32,6 +32,9 @@ That prints `2 stalls, from 1200 to 1950`. For a whole technician's report, buil
 | `get(fault, phase)` | Returns an entry's count and its first and last times. |
 | `total(subsystem)` | Returns the same for all that was folded, with its worst severity. |
 | `remove(fault, phase)` | Folds an entry into its total, as after a repair. |
+| `watch(fault, phase)` | Watches one combination, in place of any other. |
+| `stop_watching()` | Watches nothing, as a new tally does. |
+| `watched()` | Returns the combination that's watched, or none. |
 | `each_entry(visit)` | Visits every entry, even if the links are broken. |
 | `entries()` | Lists the entries, the most serious first. It uses the heap, and is only for Stet. |
 | `check()` | Checks every link, and fails with the flaw and its slot. It isn't a checksum (see below). |
@@ -39,7 +42,7 @@ That prints `2 stalls, from 1200 to 1950`. For a whole technician's report, buil
 | `restore(a, b)` | Takes in the newest good save, and reports each area's state and which it used. |
 | `save(a, b)` | Returns the bytes and the area to write, or none if there's nothing to write. |
 
-A fault is `minor`, `serious` or `critical`. When the table is full, the least serious entry is folded into its subsystem's total, and between equals, the one that has been quiet longest. A minor entry gives way to any new fault, a serious one only to a critical fault, and a critical one never does. If no entry gives way, the new fault goes into the total itself.
+A fault is `minor`, `serious` or `critical`. When the table is full, the least serious entry is folded into its subsystem's total, and between equals, the one that has been quiet longest. A minor entry gives way to any new fault, a serious one only to a critical fault, and a critical one never does. If no entry gives way, the new fault goes into the total itself. A watch changes this between equals (see below).
 
 A count stops at 65,535, where `is_saturated()` flags it.
 
@@ -47,15 +50,38 @@ Times can be in any unit, but the clock mustn't wrap or start over, or old entri
 
 **Damage.** A call fails, with `Damage`, only if something else has written over the tally's memory. A `record` that fails has still counted its occurrence, in its subsystem's total, so don't repeat it. A tally that fails `check` neither gains nor loses entries, so even a new critical fault only goes into a total. `get` may answer none for an entry that a broken link has cut off. After any `Damage`, read the tally out with `each_entry` and `total`, and start a new one, which you may restore into.
 
-**What `check` can't see.** It doesn't look at counts, times or totals, including a total's worst severity. Of damage to a single key, it misses:
+**What `check` can't see.** It doesn't look at the watch, or at counts, times or totals, including a total's worst severity. Of damage to a single key, it misses:
 - A change to any other valid key that's not in the table, and that could be in that slot, since its home is earlier on the same chain, or is that slot and begins the chain. The counts then belong to another fault, phase or severity. In a vacant slot, this makes up an entry.
 - A key that's set to zero, if no link leads to or from its slot. That entry is lost, however serious.
 
 It notices any other change to one key, and any change to one link. Changes to several at once pass if they leave a sound table, so a tally that was wiped to zeros passes as an empty one.
 
-**From C,** build with `stet release faulttally.stet --lib c --freestanding -o dist/c`. hosts/c/firmware.c shows the calls, and test/hosts.sh how to link. On x86-64 the library has about 29 KB of code, and its own frames take under 500 bytes of stack, except in `restore`. Stet can't yet build for a microcontroller, or any 32-bit processor.
+**From C,** build with `stet release faulttally.stet --lib c --freestanding -o dist/c`. hosts/c/firmware.c shows the calls, and test/hosts.sh how to link. On x86-64 the library has about 32 KB of code, and its own frames take under 500 bytes of stack, except in `restore`. Stet can't yet build for a microcontroller, or any 32-bit processor.
 
 **Speed.** On a full table and an x86-64 server, bench/main.stet records a repeat in about 20 ns, and a fault that's folded in 50 ns. A call that adds, evicts or removes an entry checks the links first, so an eviction takes about 1 µs.
+
+## Watching one fault
+A technician who's chasing a fault can have the firmware watch it, in one phase. It needn't have an entry yet. The three calls never fail, and change no entry or total.
+
+```stet
+tally.watch(stalled, :extraction)
+if tally.watched() is some(chased) { Console.print("Watching code {chased.fault.code}") }
+tally.stop_watching()
+```
+
+In C:
+
+```c
+faulttally_Tally_watch(&tally, &stalled, faulttally_Phase_extraction);
+faulttally_CombinationOrNone chased = faulttally_Tally_watched(&tally);
+if (chased.is_some) printf("Watching code %d\n", chased.value.fault.code);
+faulttally_Tally_stop_watching(&tally);
+```
+
+- **Getting an entry.** When it occurs in a full table, the least serious entry makes room, even if that's as serious as the watched fault. But **if every entry is more serious, the watched fault is folded,** since a serious fault is never evicted for a less serious one.
+- **Keeping it.** The watched entry is the last of its severity to be evicted, and gives way only to a more serious fault. If it's the only minor entry in a full table, a new minor fault is folded.
+- **Removing or evicting it** leaves the watch on.
+- **Overnight.** The watch is saved. A restore takes the saved watch, unless the tally already has one, and it applies as the start-up entries arrive. So to drop a saved watch, stop watching after the restore.
 
 ## Saving and restoring
 The firmware sets aside two lasting areas, A and B, of 512 bytes each. It shows the package their bytes, and does the writing itself.
@@ -96,11 +122,11 @@ fn main() {
 
 **Writing.** Write all 512 bytes, from the first to the last. You may erase that area first, but erasing it mustn't touch the other. Always pass what the areas hold now: a copy from before the last write could send a save over the newest one.
 
-**Areas.** An area is `good` if it holds a whole save, `blank` if it's all 0 or all 255, and otherwise `spoiled`. A save goes to the area that doesn't hold the newest good one, or to A if neither is good. If the newest already has the same entries and totals, there's nothing to write.
+**Areas.** An area is `good` if it holds a whole save, `blank` if it's all 0 or all 255, and otherwise `spoiled`. A save goes to the area that doesn't hold the newest good one, or to A if neither is good. If the newest already has the same entries, totals and watch, there's nothing to write.
 
 **Don't copy an area from another machine.** The saves' numbers alone decide which is newest, and each machine counts its own. A copied area can be taken for the newest and hide this machine's history, which the next save then writes over. Or it can be passed over, though it was written last.
 
-**Start-up faults.** A restore starts from the save, and combines totals of the same subsystem, and entries for the same combination. Each other start-up entry then arrives as a new fault would, with its whole count and both times. They arrive by earliest first time, then most serious, then lowest subsystem, code and phase. With no good save, entries and totals stay as they are. Firmware without a lasting clock has to restore before it records anything.
+**Start-up faults.** A restore starts from the save, and combines totals of the same subsystem, and entries for the same combination. Each other start-up entry then arrives as a new fault would, with its whole count and both times. They arrive by earliest first time, then most serious, then lowest subsystem, code and phase. With no good save, the entries, totals and watch stay as they are. Firmware without a lasting clock has to restore before it records anything.
 
 **Refusals.** A tally is restored once, before it's ever saved, even if both areas are blank. Otherwise the call fails with `OutOfTurn.not_restored` or `OutOfTurn.already_restored`. If the tally fails `check`, both calls fail with that `Damage` instead. A refusal changes nothing. Firmware that never saves needn't restore.
 
@@ -109,7 +135,7 @@ fn main() {
 | For | Bytes |
 |-|-|
 | `restore` | About 1,400 of stack |
-| `save` | About 350 of stack, and 528 for its result, which holds the bytes to write |
+| `save` | About 470 of stack, and 528 for its result, which holds the bytes to write |
 | The areas | 1,024 during either call, or none if the storage can be read in place |
 
 With full tables whose keys all collide, a restore takes about 110 µs, and a save 50 µs.
@@ -124,11 +150,12 @@ Numbers are unsigned and little-endian on every processor.
 | 4 | 4 | The save's number: one more than these bytes of the other area, wrapping to 0 |
 | 8 | 384 | 32 rows for entries, in any order |
 | 392 | 96 | 8 rows for totals, in the order of their subsystems |
-| 488 | 19 | Zeros |
+| 488 | 2 | The watched combination's label, or 0 for none, as in saves from before there was a watch |
+| 490 | 17 | Zeros |
 | 507 | 4 | The CRC-32 of bytes 0 to 506, as in zip |
 | 511 | 1 | The stamp again |
 
-A row has a label (2 bytes), a count (2), a first time (4) and a last time (4). It's unused if its count is 0. An entry's label has, from the top bit down, its severity plus one (2 bits), subsystem (3), code (8) and phase (3). A total's label is its worst severity. Severities, subsystems and phases count from 0, in fault.stet's order.
+A row has a label (2 bytes), a count (2), a first time (4) and a last time (4). It's unused if its count is 0. An entry's label has, from the top bit down, its severity plus one (2 bits), subsystem (3), code (8) and phase (3). A total's label is its worst severity. Severities, subsystems and phases count from 0, in fault.stet's order. The watch has an entry's label, and counts as none if its top two bits are 0.
 
 A save is whole if its stamps agree, `FT1` and the CRC are right, each used row has a valid label, and no two entries share one. The stamps can't agree partway through a write, so surviving a power cut doesn't rest on the CRC. Random damage passes the CRC about once in 4 billion times.
 
@@ -136,18 +163,20 @@ Of two good saves, B is the newest if its number is ahead of A's by 1 to 2³¹ �
 
 ## What's proved
 **For any sequence of calls on a new tally,** as long as nothing else writes over its memory:
-- A new tally is empty. `record`, `remove`, `get` and `check` never fail.
+- A new tally is empty, and watches nothing. `record`, `remove`, `get` and `check` never fail.
 - **Removing an entry never makes another unreachable.** `remove` returns what `get` would have, and afterward `get` finds every other entry as it was. So it does after `record`, apart from an entry that's reported as evicted.
-- **A serious fault is never evicted for a less serious one.** `get` still finds a serious or critical entry after a `record`, unless the new fault is more serious still.
+- **A serious fault is never evicted for a less serious one.** `get` still finds a serious or critical entry after a `record`, unless the new fault is more serious still, or is as serious and watched.
+- **No flood of faults that are no more serious costs the watched entry.** After each such `record`, `get` still finds it, and its count hasn't gone down. It's evicted only if every other entry is more serious.
 - **Every occurrence is counted,** in its own entry or else in its subsystem's total, as `record` reports. An entry that's evicted or removed goes into its subsystem's total. Each count grows by just that much, up to 65,535. First and last times and a total's worst severity are kept right, even once the count is saturated. No other total changes.
 - **A counter at its maximum stays there, and is flagged.** If a flagged entry is evicted or removed, its total is flagged. Only a count of 65,535 is flagged.
 
 **For saving and restoring such a tally,** whatever bytes the areas hold:
-- **If power fails at any byte of a save, a restart gives that save or the one before, exactly.** After all 512 bytes, a new tally that's restored has the same entries and totals as the saved one. After fewer, it has just what it would have had before the write began. That holds whether the area was first erased to 0, to 255, or not at all.
-- There's nothing to write just when the newest good save has the same entries and totals.
+- **If power fails at any byte of a save, a restart gives that save or the one before, exactly.** After all 512 bytes, a new tally that's restored has the same entries, totals and watch as the saved one. After fewer, it has just what it would have had before the write began. That holds whether the area was first erased to 0, to 255, or not at all.
+- There's nothing to write just when the newest good save has the same entries, totals and watch.
+- **A new tally that's restored watches just what the newest good save was watching.** So does any other that has no watch. One that has a watch keeps it.
 - **Restoring counts every saved and start-up occurrence once.** Each entry ends up with just its saved and start-up counts and times combined, or else its total has at least that count. A subsystem's entries and total add up to the saved and start-up sums, if it's left with no saturated counter. No total's count goes down.
-- **Restoring never evicts a serious fault for a less serious one.** A saved or start-up entry is left out only if the table ends up full of entries that are at least as serious.
-- **Restoring never damages the tally,** so all of the above goes on holding. With no good save, it changes no entry or total.
+- **Restoring never evicts a serious fault for a less serious one.** A saved or start-up entry is left out only if the table ends up full of entries that are at least as serious, or more serious if it's the watched one.
+- **Restoring never damages the tally,** so all of the above goes on holding. With no good save, it changes no entry, total or watch.
 - Until the tally is restored, `save` is refused and `restore` succeeds. From then on, `save` succeeds and `restore` is refused.
 - Changing any one byte of a good save leaves it neither good nor blank.
 
@@ -156,17 +185,18 @@ Of two good saves, B is the newest if its number is ahead of A's by 1 to 2³¹ �
 - `check` notices any change to one link, and misses just those changes to one key that are listed above.
 
 **Whatever is in the tally's memory:**
-- A serious or critical entry stays stored, with its counts, when another fault is recorded, unless that fault is more serious still. Removing an entry leaves every other stored, with its counts. If the tally is damaged, `get` may not find them.
+- A serious or critical entry stays stored, with its counts, when another fault is recorded, unless that fault is more serious still, or is as serious and watched. The watched entry stays unless that fault is more serious. No entry is evicted for a less serious fault, even a watched one. Removing an entry leaves every other stored, with its counts. If the tally is damaged, `get` may not find them.
 - After an entry is added, evicted or removed, `get` finds every other entry that it found before, with the same counts.
+- `watch` and `stop_watching` change only the watch, and `watched` then gives what they set. Apart from `restore`, no other call changes it.
 - `save` and `restore` fail with `Damage` just when `check` does, and a refused restore changes nothing.
 - `latest_time` is the highest last time of any total, or any entry whose key can be read.
 - A call that fails changes no entry, and no call changes the keys or links of a tally that fails `check`.
-- An entry is reported as evicted only if the table was full, had none less serious, and had none as serious that had been quiet for longer. A fault is reported as folded only if the table was full, and had no entry that was minor or less serious.
+- An entry is reported as evicted only if the table was full, had none less serious, and had none as serious that had been quiet for longer, apart from the watched one. A fault is reported as folded only if the table was full, and had no entry that was less serious, or minor and not watched. The watched fault is folded only if every entry was more serious.
 - A `record`, even one that fails, adds exactly one to its subsystem's entries and total taken together, and changes no other subsystem's sum. `remove` changes no sum. This covers each subsystem that's left with no saturated counter.
 - A total's count never goes down.
-- No call panics or loops forever, whatever the areas hold, and `record`, `remove`, `save` and `restore` never allocate. Only a release proves the first two, and test/hosts.sh makes one. A call from C is checked at run time, and stops if it's given a subsystem, severity or phase that doesn't exist.
+- No call panics or loops forever, whatever the areas hold, and `record`, `remove`, `watch`, `stop_watching`, `save` and `restore` never allocate. Only a release proves the first two, and test/hosts.sh makes one. A call from C is checked at run time, and stops if it's given a subsystem, severity or phase that doesn't exist.
 
-Most claims are in faulttally.stet. Those on what `check` notices are in proofs/checking.stet, the power cut's is in proved.stet, and the changed byte's is in proofs/rows.stet. They assume one call at a time, so `record`, `remove` and `restore` mustn't overlap any other call on the same tally, even one that only reads. If an interrupt, a thread or a `visit` in C changes the tally during `each_entry`, entries can be skipped or repeated.
+Most claims are in faulttally.stet. Those on what `check` notices are in proofs/checking.stet, the power cut's is in proved.stet, and the changed byte's is in proofs/rows.stet. They assume one call at a time, so `record`, `remove`, `watch`, `stop_watching` and `restore` mustn't overlap any other call on the same tally, even one that only reads. If an interrupt, a thread or a `visit` in C changes the tally during `each_entry`, entries can be skipped or repeated.
 
 ## What's only tested
 - What `each_entry` and `entries` give, in what order, and that they don't fail on an undamaged tally.
@@ -174,7 +204,7 @@ Most claims are in faulttally.stet. Those on what `check` notices are in proofs/
 - Which flaw and slot a `Damage` names, and the times and severity that a failed `record` leaves in its total.
 - The order in which start-up entries arrive, which of equally serious entries a restore leaves out, and the times and worst severity of a total that it combines or folds into. These are compared with the plain version too, as is how a restored tally goes on recording, evicting and removing.
 - What `restore` reports about the areas, and that A is the newest of identical copies.
-- That a save has the layout above. One is compared with bytes that were made independently.
+- That a save has the layout above. Two are compared with bytes that were made independently, and one from before there was a watch is restored.
 - The calls from C, and the sizes, which the C host asserts.
 
 The odds against random damage are CRC-32's. It's proved that the checksum is that one, but the odds are neither proved nor tested here.

@@ -397,8 +397,8 @@ pub fn Tally.entries(self) -> List<Entry> fails Damage {
 }
 
 // Fails unless the links form sound chains, along which every entry can be found. It isn't a
-// checksum. It doesn't look at counts, times or totals, and it misses a key that was changed to one
-// that could be in that slot, or zeroed in a slot with no links.
+// checksum. It doesn't look at the watch, counts, times or totals, and it misses a key that was
+// changed to one that could be in that slot, or zeroed in a slot with no links.
 export fn Tally.check(self) fails Damage { @slots.check() }
 
 // Takes in the newest good save, if there is one, and keeps what has been recorded so far. It takes

@@ -162,49 +162,57 @@ A save is whole if its stamps agree, `FT1` and the CRC are right, each used row 
 Of two good saves, B is the newest if its number is ahead of A's by 1 to 2³¹ − 1, counting around the wrap. Otherwise A is.
 
 ## What's proved
+Two limits apply throughout:
+- **One call at a time.** `record`, `remove`, `watch`, `stop_watching` and `restore` mustn't overlap any other call on the same tally, even one that only reads. If an interrupt, a thread or a `visit` in C changes the tally during `each_entry`, entries can be skipped or repeated.
+- **Sums are exact only until a counter saturates.** A subsystem's *sum* is the counts of its entries and its total, added up. A rule about a sum holds if none of those counts has reached 65,535 by the end of the call.
+
 **For any sequence of calls on a new tally,** as long as nothing else writes over its memory:
 - A new tally is empty, and watches nothing. `record`, `remove`, `get` and `check` never fail.
-- **Removing an entry never makes another unreachable.** `remove` returns what `get` would have, and afterward `get` finds every other entry as it was. So it does after `record`, apart from an entry that's reported as evicted.
-- **A serious fault is never evicted for a less serious one.** `get` still finds a serious or critical entry after a `record`, unless the new fault is more serious still, or is as serious and watched.
-- **No flood of faults that are no more serious costs the watched entry.** After each such `record`, `get` still finds it, and its count hasn't gone down. It's evicted only if every other entry is more serious.
-- **Every occurrence is counted,** in its own entry or else in its subsystem's total, as `record` reports. An entry that's evicted or removed goes into its subsystem's total. Each count grows by just that much, up to 65,535. First and last times and a total's worst severity are kept right, even once the count is saturated. No other total changes.
+- **Removing an entry never makes another unreachable.** `remove` returns what `get` would have. After a `remove` or a `record`, `get` finds every other entry as it was, apart from one that's reported as evicted.
+- **A serious fault is never evicted for a less serious one.** `record` evicts a serious or critical entry only for a more serious fault, or for a watched one that's as serious.
+- **No flood of faults that are no more serious costs the watched entry,** or any of its count. Even a more serious fault evicts it only if every other entry is more serious than it.
+- **Every occurrence is counted,** in its own entry or else in its subsystem's total, as `record` reports. An entry that's evicted or removed goes into its subsystem's total. Each count grows by just that much, up to 65,535, and no other total changes.
+- `record` and `remove` keep first and last times and a total's worst severity right, even once the count is saturated.
 - **A counter at its maximum stays there, and is flagged.** If a flagged entry is evicted or removed, its total is flagged. Only a count of 65,535 is flagged.
 
 **For saving and restoring such a tally,** whatever bytes the areas hold:
-- **If power fails at any byte of a save, a restart gives that save or the one before, exactly.** After all 512 bytes, a new tally that's restored has the same entries, totals and watch as the saved one. After fewer, it has just what it would have had before the write began. That holds whether the area was first erased to 0, to 255, or not at all.
-- There's nothing to write just when the newest good save has the same entries, totals and watch.
+- **If power fails at any byte of a save, a restart gives that save or the one before, exactly.** After all 512 bytes, a new tally that's restored has the saved entries, totals and watch. After fewer, it has what it would have had before the write began. The area may first be erased to 0 or to 255. A cut partway through the erase, or one that leaves a byte half written, is neither proved nor tested.
+- There's nothing to write if the newest good save has the same entries, totals and watch, and otherwise there always is.
 - **A new tally that's restored watches just what the newest good save was watching.** So does any other that has no watch. One that has a watch keeps it.
-- **Restoring counts every saved and start-up occurrence once.** Each entry ends up with just its saved and start-up counts and times combined, or else its total has at least that count. A subsystem's entries and total add up to the saved and start-up sums, if it's left with no saturated counter. No total's count goes down.
-- **Restoring never evicts a serious fault for a less serious one.** A saved or start-up entry is left out only if the table ends up full of entries that are at least as serious, or more serious if it's the watched one.
-- **Restoring never damages the tally,** so all of the above goes on holding. With no good save, it changes no entry, total or watch.
+- **Restoring counts every saved and start-up occurrence once.** Each subsystem's sum is the saved one plus the start-up one, and no total's count goes down. An entry that stays has its saved and start-up counts and times combined. If one is left out, its total has at least its count. If anything was recorded before the restore, the totals' times and worst severities are only tested.
+- **Restoring never evicts a serious fault for a less serious one.** An entry is left out only if the table ends up full of entries that are at least as serious. The watched entry is left out only if they're all more serious.
+- **Restoring never damages the tally,** so the rules above go on holding. With no good save, it changes no entry, total or watch.
 - Until the tally is restored, `save` is refused and `restore` succeeds. From then on, `save` succeeds and `restore` is refused.
-- Changing any one byte of a good save leaves it neither good nor blank.
+- A good save with any one byte changed is never restored.
 
 **For any tally that passes `check`,** even one that was written over:
 - `get` finds every entry that's stored. `record`, `remove` and `get` don't fail, and `check` passes afterward.
-- `check` notices any change to one link, and misses just those changes to one key that are listed above.
+- `check` notices any change to one link. It notices any change to one key too, apart from those under "What `check` can't see".
 
 **Whatever is in the tally's memory:**
-- A serious or critical entry stays stored, with its counts, when another fault is recorded, unless that fault is more serious still, or is as serious and watched. The watched entry stays unless that fault is more serious. No entry is evicted for a less serious fault, even a watched one. Removing an entry leaves every other stored, with its counts. If the tally is damaged, `get` may not find them.
-- After an entry is added, evicted or removed, `get` finds every other entry that it found before, with the same counts.
-- `watch` and `stop_watching` change only the watch, and `watched` then gives what they set. Apart from `restore`, no other call changes it.
-- `save` and `restore` fail with `Damage` just when `check` does, and a refused restore changes nothing.
-- `latest_time` is the highest last time of any total, or any entry whose key can be read.
-- A call that fails changes no entry, and no call changes the keys or links of a tally that fails `check`.
-- An entry is reported as evicted only if the table was full, had none less serious, and had none as serious that had been quiet for longer, apart from the watched one. A fault is reported as folded only if the table was full, and had no entry that was less serious, or minor and not watched. The watched fault is folded only if every entry was more serious.
-- A `record`, even one that fails, adds exactly one to its subsystem's entries and total taken together, and changes no other subsystem's sum. `remove` changes no sum. This covers each subsystem that's left with no saturated counter.
+- When another fault is recorded, a serious or critical entry stays stored, with its counts, unless that fault is more serious, or is as serious and watched. The watched entry is evicted only for a more serious fault. Removing an entry leaves every other stored, with its counts. But in a damaged tally, `get` may not find an entry that's stored.
+- When `record` or `remove` adds, evicts or removes an entry, `get` still finds every other that it found before, with the same counts.
+- `record` evicts only from a full table, and only the least serious entry. Between equals, it's the one that has been quiet longest, not counting the watched entry.
+- `record` reports a fault as folded only if the table is full, no entry is less serious, and no entry is minor, apart from the watched one. The watched fault is folded only if every entry is more serious.
+- A `record`, even one that fails, adds exactly one to its subsystem's sum, and changes no other sum. `remove` changes no sum.
 - A total's count never goes down.
-- No call panics or loops forever, whatever the areas hold, and `record`, `remove`, `watch`, `stop_watching`, `save` and `restore` never allocate. Only a release proves the first two, and test/hosts.sh makes one. A call from C is checked at run time, and stops if it's given a subsystem, severity or phase that doesn't exist.
+- `watch` and `stop_watching` change only the watch, and `watched` then gives what they set. Apart from `restore`, no other call changes it.
+- `latest_time` is the highest last time of any total, or any entry whose key can be read.
+- `save` and `restore` fail with `Damage` if `check` does, and only then.
+- A call that fails changes no entry, and a refused restore changes nothing at all. No call changes the keys or links of a tally that fails `check`.
+- `record`, `remove`, `watch`, `stop_watching`, `save` and `restore` never use the heap.
+- No call panics or loops forever, whatever the areas hold. It takes a release to prove that, and test/hosts.sh makes one. But a call from C stops the whole program if it's given a subsystem, severity or phase that doesn't exist.
 
-Most claims are in faulttally.stet. Those on what `check` notices are in proofs/checking.stet, the power cut's is in proved.stet, and the changed byte's is in proofs/rows.stet. They assume one call at a time, so `record`, `remove`, `watch`, `stop_watching` and `restore` mustn't overlap any other call on the same tally, even one that only reads. If an interrupt, a thread or a `visit` in C changes the tally during `each_entry`, entries can be skipped or repeated.
+Most claims are in faulttally.stet. Those on what `check` notices are in proofs/checking.stet, the power cut's is in proved.stet, and the changed byte's is in proofs/rows.stet.
 
 ## What's only tested
 - What `each_entry` and `entries` give, in what order, and that they don't fail on an undamaged tally.
 - Which entry is evicted when several tie in both severity and last time. That's compared with a plain version in tests/model.tests, as are the proved rules, before and after saturation.
 - Which flaw and slot a `Damage` names, and the times and severity that a failed `record` leaves in its total.
-- The order in which start-up entries arrive, which of equally serious entries a restore leaves out, and the times and worst severity of a total that it combines or folds into. These are compared with the plain version too, as is how a restored tally goes on recording, evicting and removing.
-- What `restore` reports about the areas, and that A is the newest of identical copies.
+- The order in which start-up entries arrive, and which of equally serious entries a restore leaves out. These are compared with the plain version too, as are a restored tally's totals, and how it goes on recording, evicting and removing.
+- Whether `restore` reports an area as good, blank or spoiled, and which it says it used.
+- Which of two good saves is the newest, unless one has just been written beside the other.
 - That a save has the layout above. Two are compared with bytes that were made independently, and one from before there was a watch is restored.
-- The calls from C, and the sizes, which the C host asserts.
+- The calls from C, the sizes of a tally and of `save`'s result, and a bound on the library's own stack frames, which the C host asserts.
 
 The odds against random damage are CRC-32's. It's proved that the checksum is that one, but the odds are neither proved nor tested here.

@@ -26,3 +26,27 @@ None of these breaks a stated rule, but each can cost a technician something. Th
 6. **After the clock wraps, new minor faults evict each other.** With 32 minor entries from just before the wrap, two new faults took turns 50 times each. One ended with count 1 and the other with no entry, while 31 stale entries stayed.
 
 An area copied from another machine hid this one's history, and the next save wrote over it, as README.md warns. The owner has already settled that.
+
+## 2027-01-08, a second look
+No new bug. The bug above is still open.
+
+### What was tried
+The review above tried the rules from C. This one tried the other callers, the version before the watch, and storage that misbehaves.
+- 450,000 random calls, with colliding keys, extreme times, watches, restarts and power cuts. The Python, Go and JavaScript builds gave the same answers and saves as C. So did C before its start-up code has run, when it uses the code for the oldest processors. Valgrind found nothing.
+- 4.5 million calls against the version before "Watch one fault", with nothing watched. Outcomes and saves were identical, and recording was no slower. That version also restores a save that has a watch.
+- From a new Stet project: copying a tally, both refusals, listing tied entries across a restart, and removing every entry. From Python: a short area, times out of range, and a `visit` that raises or changes the tally.
+- From C: areas at odd addresses, one area passed as both, the header as C++, and the stack of `restore`, `record`, `remove`, `get`, `watch`, `check` and `each_entry`.
+
+**For whoever mends "Further memory":** linked as in test/hosts.sh, a first `restore` used about 4,000 bytes of stack, and crashed with 3,072 (x86-64, gcc 12, `-O2`). With `-z now` or `-static` it ran in README.md's 1,400, so the rest is the dynamic loader's. The generated header asks for `-z now`, but README.md and the script don't.
+
+### For the owner to decide
+Each of these needs bad storage or a slip by the firmware, so I don't count it as a bug. But each can lose or falsify history, and README.md warns of none.
+1. **If an area is read in place, one misread bit can get past the CRC.** README.md offers reading in place, to save 1,024 bytes, and `restore` then reads the same byte several times. A held a critical fault with count 3, and B was blank. I made just one of those reads wrong. The generated header forbids memory that changes during a call, but should README.md say to copy storage that can misread? Depending on the read and the bit, `restore` did one of these, or else gave the right tally:
+   - It reported A good, and gave count 1 or 32,771, or turned the fault into a minor one. `check` passed, and the next save kept the wrong entry.
+   - It reported A good but used neither area. The next save was empty, and took over.
+   - With two bits wrong, it succeeded and left a tally that failed `check`.
+2. **One worn area stops all saving.** A has a good save, and B no longer takes writes. A critical fault was recorded and saved 100 times, and every save named B. A restart reported both areas good, and had no such fault. With one stuck bit in B, the same was lost, and B was reported spoiled. Calling `save` again after a write would show this, since there'd still be something to write. Should README.md tell firmware to do that?
+3. **A misread during `save` sends it over the newest save.** B is the newest, with a critical fault counted 3 times, and A is older. With one bit of B misread, `save` named B. After a power cut at byte 100, a restart gave A, from two saves back, without the fault.
+4. **A second tally buries the first one's save.** Two tallies, such as a bootloader's and the application's, are restored from the same areas. One records a critical fault and saves. The other, which has recorded nothing, then has something to write, and a restart has no such fault. Both calls were given what the areas held.
+5. **A history that stops changing may have just one copy.** After the first save, 100 restarts had nothing to write, so B stayed blank. One flipped bit in A then lost everything. That's the price of sparing the storage.
+6. **One bad time is there for good.** A fault was recorded at 4,294,967,295, as from a clock that returns -1, and then removed. Its total keeps that time through a restart, so `latest_time` does too. README.md's `switched_on + 1200` then panics with an overflow, and only dropping the whole history clears it.

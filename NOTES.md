@@ -1,7 +1,7 @@
 # Notes
 
 ## Open questions
-- **Should a watched fault get an entry when every entry is more serious?** The ticket "Watch one fault" gives it one "even in a full table", but that would evict a serious fault for a less serious one. Rule 1 is kept, so it's folded into its total. That happens to a watched minor fault if the table is full of serious and critical entries, and to a watched serious one if it's full of critical ones.
+None.
 
 ## Rules that must always hold
 1. A serious fault is never evicted for a less serious one, by recording or by restoring, even if that one is watched.

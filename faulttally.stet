@@ -56,10 +56,11 @@ pub type Outcome =
 // What a restore found in each area, and which one's save it took in.
 pub data Restored { a: AreaState, b: AreaState, used: Area? }
 
-// A tally is restored once, before it's ever saved.
+// A tally is restored once, before it's ever saved, and has to keep up with the newest good save.
 pub type OutOfTurn =
   | not_restored      // Saving now would bury the history.
   | already_restored  // Restoring again would double it.
+  | behind            // Saving would bury a higher count or a worse severity in some subsystem.
 
 // It takes 512 bytes, and holds no pointers.
 pub type Tally { slots: Slots }

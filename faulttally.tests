@@ -1,3 +1,5 @@
+import ./tests/storage { after_two_saves, overheated }
+
 fn pump(code: Int, severity: Severity) -> Fault {
   Fault { subsystem: :pump, code: u8(code), severity }
 }
@@ -302,4 +304,32 @@ test "a watch that's damaged into no key counts as none, and doesn't spoil the s
   b = tally.save(a, erased)?.bytes else panic("there's something to write")
   _ = damaged.restore(a, b)
   expect damaged.watched() == Combination { fault: boiler(:minor), phase: :idle }
+}
+
+test "a second tally doesn't bury the first one's save, and the other refusals come first" {
+  var (first, storage) = after_two_saves()
+  var second = Tally.new(), restarted = Tally.new()
+  _ = second.restore(storage.a, storage.b)
+  leak = Fault { subsystem: :steam, code: 7, severity: :critical }
+  _ = first.record(leak, :idle, 300)
+  expect storage.save(first) == :a
+  expect storage.save(second) fails OutOfTurn.behind
+  _ = restarted.restore(storage.a, storage.b)
+  expect restarted.get(leak, :idle) == once(300)
+
+  second.slots.links[3] = 0x80
+  expect storage.save(second) fails Damage { flaw: :bad_link, slot: 3 }
+  expect storage.save(Tally.new()) fails OutOfTurn.not_restored
+}
+
+test "a tally whose count was lowered by damage is behind" {
+  var (tally, storage) = after_two_saves()
+  slot = tally.slots.keys.find(pack(overheated, :idle)) else panic("it has an entry")
+  tally.slots.counters.counts[slot] = 2
+  expect storage.save(tally) fails OutOfTurn.behind
+
+  // An entry that counts nothing wouldn't be restored, so its severity would be lost.
+  tally.slots.counters.counts[slot] = 0
+  for _ in 0..3 { _ = tally.record(boiler(:minor), :idle, 300) }
+  expect storage.save(tally) fails OutOfTurn.behind
 }

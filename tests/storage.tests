@@ -1,5 +1,5 @@
 // The firmware's side of saving, for the tests to share.
-import faulttally { AreaBytes, Save, Subsystem, Tally, area_size, Area }
+import faulttally { Area, AreaBytes, Fault, Save, Subsystem, Tally, area_size }
 
 pub data Storage { a: AreaBytes = [255; area_size], b: AreaBytes = [0; area_size] }
 
@@ -22,4 +22,18 @@ pub fn have_same_contents(one: Tally, other: Tally) -> Bool {
   entries.size == other.entries().size
     and entries.all(entry => other.get(entry.fault, entry.phase) == entry.occurrences)
     and Subsystem.all.all(subsystem => one.total(subsystem) == other.total(subsystem))
+}
+
+pub const stalled = Fault { subsystem: :pump, code: 2, severity: :serious }
+pub const overheated = Fault { subsystem: :boiler, code: 1, severity: :critical }
+
+// A has one stall, and B has three of a critical fault as well. The tally made both saves.
+pub fn after_two_saves() -> (Tally, Storage) {
+  var storage = Storage {}, tally = Tally.new()
+  _ = tally.restore(storage.a, storage.b)
+  _ = tally.record(stalled, :idle, 100)
+  expect storage.save(tally) == :a
+  for time in [200, 210, 220] { _ = tally.record(overheated, :idle, u32(time)) }
+  expect storage.save(tally) == :b
+  (tally, storage)
 }

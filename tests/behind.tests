@@ -1,0 +1,74 @@
+// A tally that's behind the newest good save isn't saved over it.
+import faulttally { Fault, Occurrences, OutOfTurn, Restored, Tally, Total, area_size }
+import ./storage { Storage, after_two_saves, overheated }
+
+const erased = Storage { a: [255; area_size], b: [255; area_size] }
+
+fn water(code: u8) -> Fault { Fault { subsystem: :water, code, severity: :minor } }
+
+fn restart(storage: Storage, expected: Restored) -> Tally {
+  var tally = Tally.new()
+  expect tally.restore(storage.a, storage.b) == expected
+  tally
+}
+
+test "storage that wasn't ready at the restore keeps its history" {
+  var storage = after_two_saves().1
+  missed = restart(erased, Restored { a: :blank, b: :blank, used: none })
+  expect storage.save(missed) fails OutOfTurn.behind
+
+  tally = restart(storage, Restored { a: :good, b: :good, used: :b })
+  expect tally.get(overheated, :idle) == Occurrences { count: 3, first: 200, last: 220 }
+  expect storage.save(tally) is none
+
+  storage = erased
+  expect storage.save(missed) == :a
+}
+
+fn restart_with_b_misread(take storage: Storage) -> Tally {
+  storage.b[100] ^= 1
+  restart(storage, Restored { a: :good, b: :spoiled, used: :a })
+}
+
+test "minor faults don't make up for a critical one that a misread bit hid" {
+  var storage = after_two_saves().1, tally = restart_with_b_misread(storage)
+  expect storage.save(tally) fails OutOfTurn.behind
+  for time in [300, 310, 320] {
+    _ = tally.record(Fault { subsystem: :boiler, code: 2, severity: :minor }, :idle, u32(time))
+    expect storage.save(tally) fails OutOfTurn.behind
+  }
+}
+
+test "a tally that has caught up is saved, even if that was with another fault" {
+  var storage = after_two_saves().1, tally = restart_with_b_misread(storage)
+  for time in [300, 310, 320] {
+    expect storage.save(tally) fails OutOfTurn.behind
+    _ = tally.record(Fault { subsystem: :boiler, code: 5, severity: :critical }, :idle, u32(time))
+  }
+
+  expect storage.save(tally) == :a
+}
+
+test "a tally isn't behind a save that's spoiled for good" {
+  var storage = after_two_saves().1
+  storage.b[100] ^= 1
+  var tally = restart(storage, Restored { a: :good, b: :spoiled, used: :a })
+  expect storage.save(tally) is none
+  _ = tally.record(water(1), :idle, 300)
+  expect storage.save(tally) == :b
+}
+
+test "folding isn't falling behind, even if the total saturates" {
+  var (tally, storage) = after_two_saves()
+  _ = tally.remove(overheated, :idle)
+  expect storage.save(tally) == :a
+
+  for _ in 0..65_535 { _ = tally.record(water(3), :idle, 300) }
+  for _ in 0..10 { _ = tally.record(water(4), :idle, 310) }
+  expect storage.save(tally) == :b
+
+  for code in [3, 4] { _ = tally.remove(water(u8(code)), :idle) }
+  flood = Occurrences { count: 65_535, first: 300, last: 310 }
+  expect tally.total(:water) == Total { occurrences: flood, worst: :minor } and flood.is_saturated()
+  expect storage.save(tally) == :a
+}

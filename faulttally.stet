@@ -464,6 +464,9 @@ export fn Tally.save(self, a: AreaBytes, b: AreaBytes) -> Save? fails Damage | O
     succeeds
   }
 
+  // No save buries history that the tally lacks, however it came to lack it.
+  claim if succeeds and newest_save(a, b) is some(kept) { not @slots.is_behind(decode(kept)) }
+
   claim if succeeds and result is some(save) { save.follows(a, b) }
   claim if @is_intact() and succeeds and result is some(save) { @is_saved_in(save.bytes) } by {
     if result is some(save) { saves.matching_is_exact(save.bytes, @slots) }

@@ -5,7 +5,7 @@
 // Every field is a plain number, and no function trusts a link, so damaged memory can't send one
 // out of bounds or into an endless loop.
 
-part proofs/checking, proofs/removal
+part proofs/behind, proofs/checking, proofs/removal
 
 import ./counters { Counters, Occurrences }
 import ./fault { Subsystem, is_key_of, level_of }

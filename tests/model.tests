@@ -1,6 +1,7 @@
 // Compares the tally with a plain version, which keeps every occurrence in lists.
 import faulttally {
-  Combination, Entry, Fault, Occurrences, Outcome, Phase, Severity, Subsystem, Tally, Total,
+  Combination, Entry, Fault, Occurrences, OutOfTurn, Outcome, Phase, Severity, Subsystem, Tally,
+  Total,
 }
 import random
 import ./storage { Storage }
@@ -290,5 +291,47 @@ test "the tally agrees with plain lists through restarts and power cuts" (
     erasures: [u8?; 3] = [none, 0, 255]
     storage.write(save, size, erasures[machine.rng.below(3)])
     if size == 512 { saved = machine.model }
+  }
+}
+
+// What a subsystem's total would be if every entry were folded into it.
+fn Model.overall(self, subsystem: Subsystem) -> Total? {
+  Model { folded: @kept + @folded }.total(subsystem)
+}
+
+fn Model.is_behind(self, saved: Model) -> Bool {
+  Subsystem.all.any(subsystem => {
+    theirs = saved.overall(subsystem) else return false
+    ours = @overall(subsystem) else return true
+    theirs.occurrences.count > ours.occurrences.count or Int(theirs.worst) > Int(ours.worst)
+  })
+}
+
+test "of two tallies that share the areas, just one that's behind is refused" (
+  seed: u32,
+  variety: Variety,
+) {
+  var rng = random.new(seed), storage = Storage {}, saved = Model {}
+  combinations = draw_combinations(edit rng, variety)
+  var machines = List.filled_by(2, _ => {
+    Machine { rng: random.new(rng.below(1 << 32)), combinations, time_limit: 100, watch_period: 60 }
+  })
+
+  for edit machine in machines { _ = machine.tally.restore(storage.a, storage.b) }
+  for _ in 0..20 {
+    edit machine = machines[rng.below(2)]
+    machine.run()
+    if machine.model.is_behind(saved) {
+      expect storage.save(machine.tally) fails OutOfTurn.behind
+
+      // Now and then it starts again, as README.md says to.
+      if rng.below(2) == 0 { continue }
+      machine.tally = Tally.new()
+      machine.model = saved
+      _ = machine.tally.restore(storage.a, storage.b)
+    } else {
+      expect storage.save(machine.tally) succeeds
+      saved = machine.model
+    }
   }
 }

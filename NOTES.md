@@ -14,6 +14,8 @@ None.
 8. Whatever the areas hold, restoring never crashes, hangs or damages the tally.
 9. No flood of faults that are no more serious costs the watched entry.
 10. A new tally that's restored watches just what the save it used was watching.
+11. Saving never gives bytes to write while the tally is behind the newest good save.
+12. An undamaged tally is never behind a save that it restored or made, whatever it has recorded, evicted or removed since.
 
 ## Other rules
 - A fault's severity is part of its identity, so one code that's reported at two severities gets two entries.
@@ -24,7 +26,8 @@ None.
 - An empty tally is saved like any other, so with no good save there's always something to write.
 - An entry that a restore has combined can still be evicted by a start-up entry that arrives after it, and so can one that has just arrived.
 - The latest time leaves out a slot whose key can't be read, as `each_entry` does.
-- An entry whose count was damaged to zero can be saved, but isn't restored. The rest of the save is good.
+- An entry whose count was damaged to zero can be saved, but isn't restored. The rest of the save is good. Its severity doesn't keep the tally from being behind.
+- Times and the watch play no part in whether a tally is behind.
 - Watching, stopping and asking work even if the tally is damaged.
 - A watch that's damaged so that it names no combination counts as none, in a tally or in a save. It neither fails the check nor spoils the save.
 - A saved watch doesn't apply until the restore, so start-up occurrences of its combination that were folded before then stay in the total.

@@ -40,7 +40,7 @@ That prints `2 stalls, from 1200 to 1950`. For a whole technician's report, buil
 | `check()` | Checks every link, and fails with the flaw and its slot. It isn't a checksum (see below). |
 | `latest_time()` | Returns the highest last time of any entry or total, or none, even if the links are broken. |
 | `restore(a, b)` | Takes in the newest good save, and reports each area's state and which it used. |
-| `save(a, b)` | Returns the bytes and the area to write, or none if there's nothing to write. |
+| `save(a, b)` | Returns the bytes and the area to write, or none if there's nothing to write. It's refused if the tally is behind the newest good save. |
 
 A fault is `minor`, `serious` or `critical`. When the table is full, the least serious entry is folded into its subsystem's total, and between equals, the one that has been quiet longest. A minor entry gives way to any new fault, a serious one only to a critical fault, and a critical one never does. If no entry gives way, the new fault goes into the total itself. A watch changes this between equals (see below).
 
@@ -130,6 +130,12 @@ fn main() {
 
 **Refusals.** A tally is restored once, before it's ever saved, even if both areas are blank. Otherwise the call fails with `OutOfTurn.not_restored` or `OutOfTurn.already_restored`. If the tally fails `check`, both calls fail with that `Damage` instead. A refusal changes nothing. Firmware that never saves needn't restore.
 
+**Falling behind.** Failing those, `save` is refused with `OutOfTurn.behind` if the tally is behind the newest good save. Take each subsystem's entries and total together. The tally is *behind* if, in any subsystem, the save has a higher count or a worse severity. Counts are compared as stopping at 65,535. It makes no difference why: the storage may have been misread or not ready at the restore, another tally may have saved since, or damage may have lowered a count. Then do one of these:
+- **Keep the history.** Read the tally out with `each_entry` and `total`, and restore a new one. What only the old tally had isn't carried over.
+- **Drop the history on purpose.** Erase both areas, and save again.
+
+**A tally that has since caught up in every subsystem isn't refused,** even if it did so with other faults. Its save then takes over, and the history that it missed is lost. So save soon after a restore. Nor can `save` protect an area that's still misread when it's called.
+
 **Further memory.** Neither call uses the heap. From C on x86-64, they need this beside the tally:
 
 | For | Bytes |
@@ -177,16 +183,17 @@ Two limits apply throughout:
 
 **For saving and restoring such a tally,** whatever bytes the areas hold:
 - **If power fails at any byte of a save, a restart gives that save or the one before, exactly.** After all 512 bytes, a new tally that's restored has the saved entries, totals and watch. After fewer, it has what it would have had before the write began. The area may first be erased to 0 or to 255. A cut partway through the erase, or one that leaves a byte half written, is neither proved nor tested.
-- There's nothing to write if the newest good save has the same entries, totals and watch, and otherwise there always is.
+- Unless it's refused, `save` has nothing to write if the newest good save has the same entries, totals and watch, and otherwise it always has something.
 - **A new tally that's restored watches just what the newest good save was watching.** So does any other that has no watch. One that has a watch keeps it.
 - **Restoring counts every saved and start-up occurrence once.** Each subsystem's sum is the saved one plus the start-up one, and no total's count goes down. An entry that stays has its saved and start-up counts and times combined. If one is left out, its total has at least its count. If anything was recorded before the restore, the totals' times and worst severities are only tested.
 - **Restoring never evicts a serious fault for a less serious one.** An entry is left out only if the table ends up full of entries that are at least as serious. The watched entry is left out only if they're all more serious.
 - **Restoring never damages the tally,** so the rules above go on holding. With no good save, it changes no entry, total or watch.
-- Until the tally is restored, `save` is refused and `restore` succeeds. From then on, `save` succeeds and `restore` is refused.
+- Until the tally is restored, `save` is refused and `restore` succeeds. From then on, `restore` is refused, and `save` is refused only if the tally is behind.
 - A good save with any one byte changed is never restored.
 
 **For any tally that passes `check`,** even one that was written over:
 - `get` finds every entry that's stored. `record`, `remove` and `get` don't fail, and `check` passes afterward.
+- **`save` never gives bytes to write while the tally is behind the newest good save.** Once the tally is restored, it fails with `OutOfTurn.behind` just then.
 - `check` notices any change to one link. It notices any change to one key too, apart from those under "What `check` can't see".
 
 **Whatever is in the tally's memory:**

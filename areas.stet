@@ -1,6 +1,6 @@
 // The firmware's two lasting areas: which has the newest save, and where the next one goes.
 
-import ./saves { AreaBytes, encode, is_whole, last_at, matches, number_of }
+import ./saves { AreaBytes, decode, encode, is_ahead_of, is_whole, last_at, matches, number_of }
 import ./slots { Slots }
 
 pub type Area = a | b
@@ -12,6 +12,12 @@ pub type AreaState =
 
 // What the firmware has to write, from the first byte to the last, and where.
 pub data Save { area: Area, bytes: AreaBytes }
+
+// A tally is restored once, before it's ever saved, and has to keep up with the newest good save.
+pub type OutOfTurn =
+  | not_restored      // Saving now would bury the history.
+  | already_restored  // Restoring again would double it.
+  | behind            // Saving would bury a higher count or a worse severity in some subsystem.
 
 pub fn state_of(bytes: AreaBytes) -> AreaState {
   if is_whole(bytes) { return :good }
@@ -32,9 +38,20 @@ pub fn newest(a: AreaBytes, b: AreaBytes) -> Area? {
 fn is_later(number: u32, other: u32) -> Bool { 0 < number -% other < 0x8000_0000 }
 
 // Returns none if the newest good save already has the table's entries, totals and watch.
-pub fn next_save(slots: Slots, a: AreaBytes, b: AreaBytes) -> Save? {
-  claim (result is none) == (newest_save(a, b) is some(kept) and matches(kept, slots))
-  claim if slots.is_sound() and result is some(save) {
+pub fn next_save(slots: Slots, a: AreaBytes, b: AreaBytes) -> Save? fails OutOfTurn {
+  claim if slots.is_sound() {
+    if newest_save(a, b) is some(kept) and slots.is_behind(decode(kept)) {
+      fails OutOfTurn.behind
+    } else {
+      succeeds
+    }
+  }
+
+  claim if succeeds {
+    (result is none) == (newest_save(a, b) is some(kept) and matches(kept, slots))
+  }
+
+  claim if slots.is_sound() and succeeds and result is some(save) {
     save.follows(a, b) and matches(save.bytes, slots)
   }
 
@@ -42,8 +59,11 @@ pub fn next_save(slots: Slots, a: AreaBytes, b: AreaBytes) -> Save? {
 }
 
 // `target` is what's in that area now, and `kept` is what's in the other.
-fn save_to(area: Area, target: AreaBytes, kept: AreaBytes, slots: Slots) -> Save? {
-  if is_whole(kept) and matches(kept, slots) { return none }
+fn save_to(area: Area, target: AreaBytes, kept: AreaBytes, slots: Slots) -> Save? fails OutOfTurn {
+  if is_whole(kept) {
+    if is_ahead_of(kept, slots) { fail :behind }
+    if matches(kept, slots) { return none }
+  }
 
   // It counts on even from a spoiled area, which may only have been misread this once.
   Save { area, bytes: encode(slots, number_of(kept) +% 1, stamp_over(target)) }

@@ -53,7 +53,8 @@ test "there's nothing to write only if it's the newest save that matches" {
   expect next_save(empty, zeroed, zeroed)?.area == :a
   expect next_save(empty, numbered(1), zeroed) is none
   expect next_save(empty, erased, numbered(1)) is none
-  expect next_save(empty, numbered(1), save_over(numbered(1), zeroed).bytes)?.area == :a
+  expect next_save(empty, numbered(1), encode(Slots { ..empty, watch: 0x4000 }, 2, 1))?.area == :a
+  expect next_save(empty, numbered(1), save_over(numbered(1), zeroed).bytes) fails :behind
 }
 
 test "a save that was made while the other area was misread is still the newest" {

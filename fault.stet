@@ -38,12 +38,14 @@ pub fn pack(fault: Fault, phase: Phase) -> u16 {
 // Returns none for a number that `pack` never gives.
 pub fn unpack(key: u16) -> (Fault, Phase)? {
   severity = try Severity.all.get(level_of(key) - 1)
-  fault = Fault { subsystem: Subsystem.all[(key >> 11) & 7], code: u8.wrap(key >> 3), severity }
+  fault = Fault { subsystem: subsystem_of(key), code: u8.wrap(key >> 3), severity }
   (fault, Phase.all[key & 7])
 }
 
 // A key's severity as a number, which is 0 for a vacant slot and 3 for a critical fault.
 pub fn level_of(key: u16) -> Int { Int(key >> 14) }
+
+pub fn subsystem_of(key: u16) -> Subsystem { Subsystem.all[(key >> 11) & 7] }
 
 pub spec fn is_key_of(key: u16, subsystem: Subsystem) -> Bool {
   key != 0 and key / 2048 % 8 == Int(subsystem)

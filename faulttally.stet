@@ -35,6 +35,7 @@ pub type Damage = slots.Damage
 pub type Fault = faults.Fault
 pub type Flaw = slots.Flaw
 pub type Occurrences = counters.Occurrences
+pub type OutOfTurn = areas.OutOfTurn
 pub type Phase = faults.Phase
 pub type Save = areas.Save
 pub type Severity = faults.Severity
@@ -55,12 +56,6 @@ pub type Outcome =
 
 // What a restore found in each area, and which one's save it took in.
 pub data Restored { a: AreaState, b: AreaState, used: Area? }
-
-// A tally is restored once, before it's ever saved, and has to keep up with the newest good save.
-pub type OutOfTurn =
-  | not_restored      // Saving now would bury the history.
-  | already_restored  // Restoring again would double it.
-  | behind            // Saving would bury a higher count or a worse severity in some subsystem.
 
 // It takes 512 bytes, and holds no pointers.
 pub type Tally { slots: Slots }
@@ -454,12 +449,15 @@ export fn Tally.restore(edit self, a: AreaBytes, b: AreaBytes) -> Restored
 }
 
 // Returns what to write and where, or none if the newest good save is up to date. `a` and `b` have
-// to be what the areas hold now, and not copies from before the last write.
+// to be what the areas hold now, and not copies from before the last write. It's refused if that
+// save has a higher count or a worse severity in any subsystem.
 export fn Tally.save(self, a: AreaBytes, b: AreaBytes) -> Save? fails Damage | OutOfTurn {
   claim if not (@check() succeeds) {
     fails Damage
   } else if not @slots.is_restored() {
     fails OutOfTurn.not_restored
+  } else if newest_save(a, b) is some(kept) and @slots.is_behind(decode(kept)) {
+    fails OutOfTurn.behind
   } else {
     succeeds
   }

@@ -6,8 +6,8 @@ part proofs/rows
 import crc
 import ./checksum { checksum }
 import ./counters { Occurrences }
-import ./fault { Severity, Subsystem, level_of, unpack }
-import ./slots { Slots, capacity }
+import ./fault { Severity, Subsystem, is_key_of, level_of, subsystem_of, unpack }
+import ./slots { Slots, capacity, share }
 import ./totals { Total }
 
 // How many bytes each lasting area has.
@@ -92,12 +92,18 @@ pub fn decode(save: AreaBytes) -> Slots {
 
   claim result.is_sound() and result.has_counts() and result.totals.is_intact()
   claim is_save_of(save, result) and result.watch == watch_in(save)
+  claim every subsystem: Subsystem {
+    result.count_for(subsystem) == count_before(subsystem, capacity, at => read_row(save, at))
+  }
 
   var slots = Slots.new()
   for at in 0..capacity {
     // The table has just the rows so far, and room for the rest.
     invariant slots.is_sound() and slots.vacancies() >= capacity - at
     invariant every key: u16 { slots.stored(key) == entry_before(save, key, at) }
+    invariant every subsystem: Subsystem {
+      slots.count_for(subsystem) == count_before(subsystem, at, done => read_row(save, done))
+    }
 
     row = read_row(save, at)
     proof looks_up(save, row.label, at)
@@ -125,6 +131,49 @@ pub fn matches(save: AreaBytes, slots: Slots) -> Bool {
       (saved.is_empty() or any slot in 0..capacity { row_for(slots, slot) == saved })
         and (held.is_empty() or any row in 0..capacity { read_row(save, row) == held })
     }
+}
+
+// Whether a save has a higher count or a worse severity than a table, in any subsystem. It goes by
+// the rows, since decoding them would put a second table on the stack.
+pub fn is_ahead_of(save: AreaBytes, slots: Slots) -> Bool {
+  proved require is_whole(save)
+
+  claim if slots.is_sound() { result == slots.is_behind(decode(save)) }
+
+  for done, subsystem in Subsystem.all {
+    invariant every other: Subsystem {
+      if slots.is_sound() and Int(other) < done { slots.keeps_up_in(other, decode(save)) }
+    }
+
+    saved = overall(subsystem, at => read_row(save, at))
+    held = overall(subsystem, at => row_for(slots, at))
+    proof sums_up_save(saved, subsystem, save)
+    proof if slots.is_sound() { sums_up_table(held, subsystem, slots) }
+    if saved.count > held.count or saved.level > held.level { return true }
+  }
+
+  false
+}
+
+// A subsystem's entries and total, taken together. `level` is the worst among them, or 0 for none.
+data Overall { count: u16, level: Int }
+
+fn overall(subsystem: Subsystem, row_at: pure fn(RowIndex) -> Row) -> Overall {
+  claim result.sums_up(subsystem, capacity, row_at)
+
+  total = row_at(capacity + Int(subsystem))
+  var count = total.occurrences.count
+  var level = if total.is_empty() { 0 } else { Int(total.label) + 1 }
+  for at in 0..capacity {
+    invariant Overall { count, level }.sums_up(subsystem, at, row_at)
+
+    entry = row_at(at)
+    if entry.is_empty() or subsystem_of(entry.label) != subsystem { continue }
+    count = count.saturating_add(entry.occurrences.count)
+    level = max(level, level_of(entry.label))
+  }
+
+  Overall { count, level }
 }
 
 fn total_in(save: AreaBytes, subsystem: Subsystem) -> Total? {

@@ -498,7 +498,7 @@ pub spec fn Slots.share_of(self, slot: Slot, subsystem: Subsystem) -> Int {
   share(@keys, @counters.counts, slot, subsystem)
 }
 
-spec fn share(keys: [u16], counts: [u16], slot: Int, subsystem: Subsystem) -> Int {
+pub spec fn share(keys: [u16], counts: [u16], slot: Int, subsystem: Subsystem) -> Int {
   if is_key_of(keys.get(slot) else 0, subsystem) { Int(counts.get(slot) else 0) } else { 0 }
 }
 

@@ -4,18 +4,12 @@ part of slots
 
 // Whether `other` has a higher count or a worse severity in some subsystem.
 pub spec fn Slots.is_behind(self, other: Slots) -> Bool {
-  not (@has_counts_of(other) and @has_severities_of(other))
+  any subsystem: Subsystem { not @keeps_up_in(subsystem, other) }
 }
 
-pub spec fn Slots.has_counts_of(self, other: Slots) -> Bool {
-  every subsystem: Subsystem { @capped_sum(subsystem) >= other.capped_sum(subsystem) }
-}
-
-pub spec fn Slots.has_severities_of(self, other: Slots) -> Bool {
-  every subsystem: Subsystem {
-    every level in 1..=3 {
-      if other.reaches(subsystem, level) { @reaches(subsystem, level) }
-    }
+pub spec fn Slots.keeps_up_in(self, subsystem: Subsystem, other: Slots) -> Bool {
+  @capped_sum(subsystem) >= other.capped_sum(subsystem) and every level in 1..=3 {
+    if other.reaches(subsystem, level) { @reaches(subsystem, level) }
   }
 }
 
@@ -27,10 +21,15 @@ pub spec fn Slots.capped_sum(self, subsystem: Subsystem) -> Int {
 // Whether a subsystem has counted a fault of this severity or worse. Levels count from 1.
 pub spec fn Slots.reaches(self, subsystem: Subsystem, level: Int) -> Bool {
   (@totals.get(subsystem) is some(total) and Int(total.worst) + 1 >= level)
-    or any key: u16 {
-      is_key_of(key, subsystem)
-        and level_of(key) >= level
-        and @stored(key) is some(occurrences)
-        and occurrences.count > 0
-    }
+    or @has_entry_reaching(subsystem, level)
+}
+
+pub spec fn Slots.has_entry_reaching(self, subsystem: Subsystem, level: Int) -> Bool {
+  any key: u16 {
+    is_key_of(key, subsystem) and level_of(key) >= level and @has_counted(key)
+  }
+}
+
+pub spec fn Slots.has_counted(self, key: u16) -> Bool {
+  @stored(key) is some(occurrences) and occurrences.count > 0
 }

@@ -69,3 +69,111 @@ proof fn looks_up(save: AreaBytes, key: u16, end: RowIndex) {
 
   if end > 0 { looks_up(save, key, end - 1) }
 }
+
+// Whether it's a subsystem's total, with its entries in the rows before `end`.
+spec fn Overall.sums_up(
+  self,
+  subsystem: Subsystem,
+  end: Int,
+  row_at: pure fn(RowIndex) -> Row,
+) -> Bool {
+  total = row_at(capacity + Int(subsystem))
+  @count == min(total.occurrences.count + count_before(subsystem, end, row_at), 65_535)
+    and @level == max(
+      if total.is_empty() { 0 } else { total.label + 1 },
+      level_before(subsystem, end, row_at),
+    )
+}
+
+// How many of a subsystem's occurrences are in the entries' rows before `end`.
+spec fn count_before(subsystem: Subsystem, end: Int, row_at: pure fn(RowIndex) -> Row) -> Int {
+  if not (0 < end <= capacity) { return 0 }
+  count_before(subsystem, end - 1, row_at) + row_at(end - 1).share(subsystem)
+}
+
+// The worst level in those rows.
+spec fn level_before(subsystem: Subsystem, end: Int, row_at: pure fn(RowIndex) -> Row) -> Int {
+  claim 0 <= result <= 3
+  claim every at in 0..capacity {
+    if at < end <= capacity { row_at(at).level_in(subsystem) <= result }
+  }
+
+  claim result == 0 or any at in 0..capacity { row_at(at).level_in(subsystem) == result }
+
+  if not (0 < end <= capacity) { return 0 }
+  max(level_before(subsystem, end - 1, row_at), row_at(end - 1).level_in(subsystem))
+}
+
+spec fn Row.share(self, subsystem: Subsystem) -> Int {
+  if subsystem_of(@label) == subsystem { Int(@occurrences.count) } else { 0 }
+}
+
+spec fn Row.level_in(self, subsystem: Subsystem) -> Int {
+  if @share(subsystem) > 0 { level_of(@label) } else { 0 }
+}
+
+spec fn Overall.describes(self, subsystem: Subsystem, slots: Slots) -> Bool {
+  @count == slots.capped_sum(subsystem)
+    and 0 <= @level <= 3
+    and every level in 1..=3 { slots.reaches(subsystem, level) == (@level >= level) }
+}
+
+proof fn sums_up_table(held: Overall, subsystem: Subsystem, slots: Slots) {
+  require slots.is_sound(), held.sums_up(subsystem, capacity, at => row_for(slots, at))
+
+  claim held.describes(subsystem, slots)
+
+  counts_rows(slots, subsystem, capacity)
+  prove every slot, key in slots.keys {
+    slots.is_vacant(slot) or slots.stored(key) == slots.counters.get(slot)
+  }
+
+  prove every key: u16 {
+    if slots.has_counted(key) {
+      any at in 0..capacity { row_for(slots, at).is_for(key) }
+    }
+  } by {
+    if slots.keys.find(key) is some(slot) { prove row_for(slots, slot).is_for(key) }
+  }
+
+  finds_worst(slots, subsystem, at => row_for(slots, at))
+}
+
+proof fn sums_up_save(saved: Overall, subsystem: Subsystem, save: AreaBytes) {
+  require is_whole(save), saved.sums_up(subsystem, capacity, at => read_row(save, at))
+
+  claim saved.describes(subsystem, decode(save))
+
+  prove every key: u16 { is_looked_up(save, key, capacity) } by { looks_up(save, key, capacity) }
+
+  prove decode(save).count_for(subsystem)
+    == count_before(subsystem, capacity, at => read_row(save, at))
+  prove decode(save).totals.get(subsystem) == total_in(save, subsystem)
+
+  finds_worst(decode(save), subsystem, at => read_row(save, at))
+}
+
+// Going by the rows gives the same worst level as going by the keys.
+proof fn finds_worst(slots: Slots, subsystem: Subsystem, row_at: pure fn(RowIndex) -> Row) {
+  require every at in 0..capacity { row_at(at).is_empty() or slots.has_counted(row_at(at).label) }
+  require every key: u16 {
+    if slots.has_counted(key) {
+      any at in 0..capacity { row_at(at).is_for(key) }
+    }
+  }
+
+  claim every level in 1..=3 {
+    slots.has_entry_reaching(subsystem, level)
+      == (level_before(subsystem, capacity, row_at) >= level)
+  }
+}
+
+proof fn counts_rows(slots: Slots, subsystem: Subsystem, end: RowIndex) {
+  require end <= capacity
+  decreases end
+
+  claim count_before(subsystem, end, at => row_for(slots, at))
+    == range_list(0, end).sum(slot => share(slots.keys, slots.counters.counts, slot, subsystem))
+
+  if end > 0 { counts_rows(slots, subsystem, end - 1) }
+}

@@ -103,9 +103,30 @@ static void test_a_watch_outlasts_a_flood_and_a_restart(void) {
   assert(!faulttally_Tally_watched(&tally).is_some);
 }
 
+static bool is_behind(const faulttally_Tally *running) {
+  faulttally_SaveOrNoneOrDamageOrOutOfTurn next = faulttally_Tally_save(running, &area_a, &area_b);
+  return next.kind == faulttally_SaveOrNoneOrDamageOrOutOfTurn_failed &&
+         next.failed.kind == faulttally_DamageOrOutOfTurn_OutOfTurn &&
+         next.failed.OutOfTurn == faulttally_OutOfTurn_behind;
+}
+
+static void test_storage_that_was_not_ready(void) {
+  faulttally_U8Array512 blank;
+  memset(&blank, 255, sizeof blank);
+  faulttally_Tally missed;
+  faulttally_Tally_new(&missed);
+  faulttally_Tally_restore(&missed, &blank, &blank);
+  assert(is_behind(&missed) && !is_behind(&tally));
+}
+
 // Every call has to return, and none may fail on a tally that has passed its check.
 static void test_every_flipped_bit(void) {
   int noticed = 0;
+  faulttally_Tally empty;
+  memset(&area_a, 255, sizeof area_a);
+  memset(&area_b, 255, sizeof area_b);
+  start_up(&empty);
+  assert(save(&empty, faulttally_area_size));
   for (size_t bit = 0; bit < 8 * sizeof tally; bit++) {
     faulttally_Tally damaged;
     memcpy(&damaged, &tally, sizeof tally);
@@ -113,8 +134,10 @@ static void test_every_flipped_bit(void) {
     bool is_sound = faulttally_Tally_check(&damaged).kind == faulttally_NothingOrDamage_ok;
     noticed += !is_sound;
 
-    // What the check lets through has to make a good save.
-    if (is_sound && save(&damaged, faulttally_area_size)) {
+    // What the check lets through has to make a good save. No tally is behind A's empty one.
+    if (is_sound) {
+      memset(&area_b, 255, sizeof area_b);
+      assert(save(&damaged, faulttally_area_size));
       faulttally_Tally restarted;
       faulttally_Restored restored = start_up(&restarted);
       assert(restored.a == faulttally_AreaState_good && restored.b == faulttally_AreaState_good);
@@ -137,6 +160,7 @@ int main(void) {
   assert(faulttally_Tally_check(&tally).kind == faulttally_NothingOrDamage_ok);
   test_a_power_cut_at_every_byte();
   test_a_watch_outlasts_a_flood_and_a_restart();
+  test_storage_that_was_not_ready();
   test_every_flipped_bit();
   printf("a tally takes %zu bytes\n", sizeof tally);
 }

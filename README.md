@@ -189,6 +189,7 @@ Two limits apply throughout:
 - **Restoring never evicts a serious fault for a less serious one.** An entry is left out only if the table ends up full of entries that are at least as serious. The watched entry is left out only if they're all more serious.
 - **Restoring never damages the tally,** so the rules above go on holding. With no good save, it changes no entry, total or watch.
 - Until the tally is restored, `save` is refused and `restore` succeeds. From then on, `restore` is refused, and `save` is refused only if the tally is behind.
+- **The tally is never behind a save that it restored or made,** whatever it has recorded, evicted or removed since.
 - A good save with any one byte changed is never restored.
 
 **For any tally that passes `check`,** even one that was written over:

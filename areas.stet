@@ -52,7 +52,7 @@ pub fn next_save(slots: Slots, a: AreaBytes, b: AreaBytes) -> Save? fails OutOfT
   }
 
   claim if slots.is_sound() and succeeds and result is some(save) {
-    save.follows(a, b) and matches(save.bytes, slots)
+    save.follows(a, b) and matches(save.bytes, slots) and not slots.is_behind(decode(save.bytes))
   }
 
   if newest(a, b) == :a { save_to(:b, b, a, slots) } else { save_to(:a, a, b, slots) }

@@ -13,7 +13,7 @@ pub module
 must not panic
 must terminate
 
-part restoring, proofs/merging
+part restoring, proofs/keeping_up, proofs/merging
 
 import ./areas { newest, newest_save, next_save, state_of }
 import ./counters { is_sum, once, together }
@@ -76,6 +76,10 @@ pub type Tally { slots: Slots }
   claim every pub method { @keeps_total_flags(old self) }
   claim every pub method {
     if (old self).check() succeeds { @keeps_entry_flags(old self) }
+  }
+  // Nothing that it records, evicts or removes puts it behind what it was.
+  claim every pub method except [restore] {
+    if (old self).is_intact() { not @slots.is_behind((old self).slots) }
   }
   // Only a restore opens the way to saving, and nothing allows a second one.
   claim every pub method except [restore] { @slots.is_restored() == (old self).slots.is_restored() }
@@ -254,7 +258,9 @@ export fn Tally.record(edit self, fault: Fault, phase: Phase, time: u32) -> Outc
   claim @totals_only_grew(old self)
   claim never allocates
 
-  @add(fault, phase, once(time))
+  outcome = @add(fault, phase, once(time))
+  proof if (old self).is_intact() { keeps_up(self, old self) }
+  outcome
 }
 
 // Removes an entry, as after a repair, and returns what it had counted. Those occurrences go on
@@ -302,6 +308,9 @@ export fn Tally.remove(edit self, fault: Fault, phase: Phase) -> Occurrences? fa
   place = try @slots.find(pack(fault, phase))
   occurrences = @slots.counters.get(place.slot)
   _ = @fold(fault, place)
+  prove occurrences.count == 0 or @slots.totals.reaches(fault.subsystem, Int(fault.severity) + 1)
+  proof keeps_severities(old @slots, @slots, fault, phase)
+  proof keeps_up(self, old self)
   occurrences
 }
 
@@ -416,6 +425,9 @@ export fn Tally.restore(edit self, a: AreaBytes, b: AreaBytes) -> Restored
     @has_merged(Tally { slots: decode(save) }, old self)
   }
 
+  // Whatever it had recorded, it isn't behind the save.
+  claim if succeeds and newest_save(a, b) is some(save) { not @slots.is_behind(decode(save)) }
+
   // An empty tally gets just the entries and totals that were saved.
   claim if succeeds and (old self).is_empty() and newest_save(a, b) is some(save) {
     is_save_of(save, @slots)
@@ -444,7 +456,9 @@ export fn Tally.restore(edit self, a: AreaBytes, b: AreaBytes) -> Restored
     none => {}
   }
 
+  spec unmarked = @slots
   @slots.mark_restored()
+  proof if newest_save(a, b) is some(save) { slots.ignores_mark(unmarked, @slots, decode(save)) }
   Restored { a: state_of(a), b: state_of(b), used }
 }
 
@@ -469,6 +483,9 @@ export fn Tally.save(self, a: AreaBytes, b: AreaBytes) -> Save? fails Damage | O
   claim if @is_intact() and succeeds and result is some(save) { @is_saved_in(save.bytes) } by {
     if result is some(save) { saves.matching_is_exact(save.bytes, @slots) }
   }
+
+  // It isn't behind its own save.
+  claim if succeeds and result is some(save) { not @slots.is_behind(decode(save.bytes)) }
 
   // No change goes unsaved, and no write is wasted.
   claim if @is_intact() and succeeds {
@@ -507,6 +524,7 @@ inline fn Tally.add(edit self, fault: Fault, phase: Phase, occurrences: Occurren
   claim if (old self).check() succeeds { @keeps_entry_flags(old self) }
 
   // These are what a restore needs. The rest are on `record`.
+  claim if (old self).check() succeeds { @slots.has_severities_of(old @slots) }
   claim if (old self).check() succeeds {
     succeeds and @check() succeeds and @has_taken(old self, pack(fault, phase), occurrences)
   }
@@ -548,6 +566,7 @@ inline fn Tally.add(edit self, fault: Fault, phase: Phase, occurrences: Occurren
     proof eviction_keeps_flags(old self, self, held)
     proof eviction_takes_in(old self, self, held, key, occurrences)
     proof eviction_keeps_entries(old @slots, emptied, @slots, weakest)
+    proof keeps_severities(old @slots, @slots, held.fault, held.phase)
     :replaced(held)
   } catch damage {
     // A total needs no links, so it can take what a damaged table can't.

@@ -12,6 +12,7 @@ fn Tally.start_from(edit self, save: AreaBytes) fails Damage {
   claim succeeds and @check() succeeds
   claim if (old self).is_intact() { @is_intact() }
   claim @has_merged(saved, old self)
+  claim not @slots.is_behind(saved.slots)
   claim if (old self).is_empty() { @slots == Slots { ..saved.slots, watch: @slots.watch } }
   claim @slots.watch == if start_up.has_watch() { start_up.watch } else { saved.slots.watch }
 
@@ -30,11 +31,17 @@ fn Tally.start_from(edit self, save: AreaBytes) fails Damage {
     }
 
     invariant @totals_only_grew(combined) and keeps_counts(combined, others, self, waiting)
+    invariant @slots.has_severities_of(saved.slots)
 
     @take_in(edit waiting, next_arrival(waiting))
   }
 
   proof slots.counts_nothing(waiting)
+  prove every subsystem: Subsystem { start_up.count_for(subsystem) >= 0 } by {
+    slots.counts_each_share(start_up, subsystem)
+  }
+
+  proof keeps_up(self, saved)
 }
 
 fn Tally.combine_totals(edit self, waiting: Slots) {
@@ -44,6 +51,7 @@ fn Tally.combine_totals(edit self, waiting: Slots) {
   }
 
   claim if waiting.totals.is_empty() { self == old self }
+  claim @slots.totals.has_severities_of(old @slots.totals)
 
   for done, subsystem in Subsystem.all {
     invariant every at, count in waiting.totals.counters.counts {
@@ -62,9 +70,11 @@ fn Tally.combine_entries(edit self, edit waiting: Slots) fails Damage {
 
   claim succeeds and @has_combined(old self, old waiting, waiting)
   claim every key in waiting.keys { (old self).slots.stored(key) is none }
+  claim @slots.has_severities_of(old @slots)
 
   for slot in 0..capacity {
     invariant @has_combined(old self, old waiting, waiting)
+    invariant @slots.has_severities_of(old @slots)
 
     if @slots.find(waiting.keys[slot]) is not none { @take_in(edit waiting, slot) }
   }
@@ -87,6 +97,7 @@ fn Tally.take_in(edit self, edit waiting: Slots, slot: Slot) fails Damage {
   }
 
   claim keeps_counts(old self, old waiting, self, waiting)
+  claim @slots.has_severities_of(old @slots)
 
   (fault, phase) = unpack(waiting.keys[slot]) else return
   _ = @add(fault, phase, waiting.counters.get(slot))

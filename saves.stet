@@ -40,6 +40,7 @@ pub fn encode(slots: Slots, number: u32, stamp: u8) -> AreaBytes {
   claim result[0] == stamp and result[last_at] == stamp and number_of(result) == number
   claim if slots.is_sound() { is_whole(result) }
   claim matches(result, slots)
+  claim if slots.is_sound() { not slots.is_behind(decode(result)) }
 
   var bytes: AreaBytes = [0; area_size]
   for at in 0..row_count {
@@ -55,6 +56,7 @@ pub fn encode(slots: Slots, number: u32, stamp: u8) -> AreaBytes {
   bytes[last_at] = stamp
   bytes.store_le32(checksum_at, checksum(bytes[..checksum_at]))
   prove every at in 0..row_count { read_row(bytes, at) == row_for(slots, at) }
+  proof if slots.is_sound() { keeps_up_with_own_rows(bytes, slots) }
   bytes
 }
 

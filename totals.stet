@@ -55,6 +55,17 @@ pub spec fn Totals.is_empty(self) -> Bool {
   every subsystem: Subsystem { @get(subsystem) is none }
 }
 
+// Whether a subsystem's total has a fault of this severity or worse. Levels count from 1.
+pub spec fn Totals.reaches(self, subsystem: Subsystem, level: Int) -> Bool {
+  @get(subsystem) is some(total) and Int(total.worst) + 1 >= level
+}
+
+pub spec fn Totals.has_severities_of(self, other: Totals) -> Bool {
+  every subsystem: Subsystem {
+    if other.get(subsystem) is some(total) { @reaches(subsystem, Int(total.worst) + 1) }
+  }
+}
+
 // Whether no empty total has a severity, which would be blamed on its first fault.
 pub spec fn Totals.is_intact(self) -> Bool {
   every at in 0..subsystem_count { @counters.counts[at] > 0 or @severities[at] == 0 }

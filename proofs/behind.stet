@@ -1,15 +1,25 @@
-// What it means for one table to be behind another.
+// What it means for one table to be behind another. keeping_up.stet shows that no call makes it so.
 
 part of slots
 
 // Whether `other` has a higher count or a worse severity in some subsystem.
 pub spec fn Slots.is_behind(self, other: Slots) -> Bool {
+  opaque
   any subsystem: Subsystem { not @keeps_up_in(subsystem, other) }
 }
 
 pub spec fn Slots.keeps_up_in(self, subsystem: Subsystem, other: Slots) -> Bool {
   @capped_sum(subsystem) >= other.capped_sum(subsystem) and every level in 1..=3 {
     if other.reaches(subsystem, level) { @reaches(subsystem, level) }
+  }
+}
+
+pub spec fn Slots.has_severities_of(self, other: Slots) -> Bool {
+  opaque
+  every subsystem: Subsystem {
+    every level in 1..=3 {
+      if other.reaches(subsystem, level) { @reaches(subsystem, level) }
+    }
   }
 }
 
@@ -20,8 +30,7 @@ pub spec fn Slots.capped_sum(self, subsystem: Subsystem) -> Int {
 
 // Whether a subsystem has counted a fault of this severity or worse. Levels count from 1.
 pub spec fn Slots.reaches(self, subsystem: Subsystem, level: Int) -> Bool {
-  (@totals.get(subsystem) is some(total) and Int(total.worst) + 1 >= level)
-    or @has_entry_reaching(subsystem, level)
+  @totals.reaches(subsystem, level) or @has_entry_reaching(subsystem, level)
 }
 
 pub spec fn Slots.has_entry_reaching(self, subsystem: Subsystem, level: Int) -> Bool {
@@ -32,4 +41,24 @@ pub spec fn Slots.has_entry_reaching(self, subsystem: Subsystem, level: Int) -> 
 
 pub spec fn Slots.has_counted(self, key: u16) -> Bool {
   @stored(key) is some(occurrences) and occurrences.count > 0
+}
+
+// If no call puts a table behind what it was, none puts it behind a save that it wasn't behind.
+pub proof fn keeping_up_carries_over(now: Slots, earlier: Slots, saved: Slots) {
+  require not now.is_behind(earlier), not earlier.is_behind(saved)
+
+  claim not now.is_behind(saved)
+}
+
+pub proof fn ignores_mark(unmarked: Slots, marked: Slots, saved: Slots) {
+  require marked == Slots { ..unmarked, restored_bits: marked.restored_bits }
+
+  claim marked.is_behind(saved) == unmarked.is_behind(saved)
+}
+
+pub proof fn counts_each_share(slots: Slots, subsystem: Subsystem) {
+  claim slots.count_for(subsystem) >= 0
+  claim every slot in 0..capacity {
+    slots.count_for(subsystem) >= slots.share_of(slot, subsystem)
+  }
 }

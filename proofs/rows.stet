@@ -177,3 +177,23 @@ proof fn counts_rows(slots: Slots, subsystem: Subsystem, end: RowIndex) {
 
   if end > 0 { counts_rows(slots, subsystem, end - 1) }
 }
+
+proof fn keeps_up_with_own_rows(save: AreaBytes, slots: Slots) {
+  require is_whole(save), slots.is_sound()
+  require every at in 0..row_count { read_row(save, at) == row_for(slots, at) }
+
+  claim not slots.is_behind(decode(save))
+
+  prove every subsystem: Subsystem { slots.keeps_up_in(subsystem, decode(save)) } by {
+    prove every end in 0..=capacity {
+      count_before(subsystem, end, at => read_row(save, at))
+          == count_before(subsystem, end, at => row_for(slots, at))
+        and level_before(subsystem, end, at => read_row(save, at))
+          == level_before(subsystem, end, at => row_for(slots, at))
+    }
+
+    both = overall(subsystem, at => read_row(save, at))
+    sums_up_save(both, subsystem, save)
+    sums_up_table(both, subsystem, slots)
+  }
+}

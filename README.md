@@ -138,11 +138,13 @@ fn main() {
 
 **Further memory.** Neither call uses the heap. From C on x86-64, they need this beside the tally:
 
-| For | Bytes |
+| Call | Bytes of stack |
 |-|-|
-| `restore` | About 1,400 of stack |
-| `save` | About 470 of stack, and 528 for its result, which holds the bytes to write |
-| The areas | 1,024 during either call, or none if the storage can be read in place |
+| `restore` | 1,400 |
+| `save`, with its result of 528 bytes in a local | 998 |
+| Any other | 500 |
+
+The areas take 1,024 more during a restore or a save, or none if the storage can be read in place.
 
 With full tables whose keys all collide, a restore takes about 110 µs, and a save 50 µs.
 

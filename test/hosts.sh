@@ -1,14 +1,29 @@
 #!/bin/sh
 set -eu
 
-# Builds the library for firmware, with no heap or C library, and runs the C host on it. It makes a
+# Builds the library for firmware, with no heap or C library, and runs the C hosts on it. It makes a
 # release, since that's what proves that no call panics, allocates or loops forever.
 stet release faulttally.stet --lib c --freestanding --no-tests -o dist/c
 cc -O2 -ffreestanding -c dist/c/faulttally_rt.c -o dist/faulttally_rt.o
-cc -O2 -Wall -Wextra -iquote dist/c hosts/c/firmware.c dist/faulttally_rt.o \
-  dist/c/libfaulttally.a -o dist/firmware
-dist/firmware
 
-cc -O2 -Wall -Wextra -DRESTORE_STACK=1400 -DSAVE_STACK=998 -DOTHER_STACK=500 -iquote dist/c \
-  hosts/c/stack.c dist/faulttally_rt.o dist/c/libfaulttally.a -o dist/stack
-dist/stack
+# Takes the host's name, and then the compiler's options.
+run_host() {
+  host=$1
+  shift
+  cc "$@" -Wall -Wextra -iquote dist/c "hosts/c/$host.c" dist/faulttally_rt.o \
+    dist/c/libfaulttally.a -o "dist/$host"
+  "dist/$host"
+}
+
+# The figure in one row of README.md's table of stack sizes.
+stack_for() {
+  sed -n "s/^| $1 | \([0-9,]*\) |\$/\1/p" README.md | tr -d ,
+}
+
+run_host firmware -O2
+
+for level in -O0 -Os -O2; do
+  echo "With $level:"
+  run_host stack $level -DRESTORE_STACK="$(stack_for '`restore`')" \
+    -DSAVE_STACK="$(stack_for '`save`, with .*')" -DOTHER_STACK="$(stack_for 'Any other')"
+done

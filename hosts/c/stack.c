@@ -1,5 +1,5 @@
 // Makes each call as firmware would, with only the stack that README.md gives for it.
-// test/hosts.sh defines RESTORE_STACK, SAVE_STACK and OTHER_STACK.
+// test/hosts.sh reads those figures, and defines RESTORE_STACK, SAVE_STACK and OTHER_STACK.
 #include "faulttally.h"
 #include <assert.h>
 #include <stdio.h>
@@ -9,6 +9,14 @@
 #include <sys/wait.h>
 #include <ucontext.h>
 #include <unistd.h>
+
+// The compiler's bounds cover paths that these calls don't take, and a hungrier memmove.
+_Static_assert(faulttally_stet_finishes_Tally_restore +
+                       sizeof(faulttally_RestoredOrDamageOrOutOfTurn) <= RESTORE_STACK,
+               "restore may outgrow README.md's figure");
+_Static_assert(faulttally_stet_finishes_Tally_save +
+                       sizeof(faulttally_SaveOrNoneOrDamageOrOutOfTurn) <= SAVE_STACK,
+               "save may outgrow README.md's figure");
 
 // Each step runs in a process of its own, so each call is its program's first, and pays for any
 // work that the dynamic loader has put off. The steps share this.

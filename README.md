@@ -56,7 +56,7 @@ Times can be in any unit, but the clock mustn't wrap or start over, or old entri
 
 It notices any other change to one key, and any change to one link. Changes to several at once pass if they leave a sound table, so a tally that was wiped to zeros passes as an empty one.
 
-**From C,** build with `stet release faulttally.stet --lib c --freestanding -o dist/c`. hosts/c/firmware.c shows the calls, and test/hosts.sh how to link. On x86-64 the library has about 32 KB of code, and its own frames take under 500 bytes of stack, except in `restore`. Stet can't yet build for a microcontroller, or any 32-bit processor.
+**From C,** build with `stet release faulttally.stet --lib c --freestanding -o dist/c`. hosts/c/firmware.c shows the calls, and test/hosts.sh how to link. **Link with `-Wl,-z,now` or `-static`,** or the dynamic loader takes some 3,000 more bytes of stack in the middle of a call. On x86-64 the library has about 32 KB of code, and "Further memory" gives its stack. Stet can't yet build for a microcontroller, or any 32-bit processor.
 
 **Speed.** On a full table and an x86-64 server, bench/main.stet records a repeat in about 20 ns, and a fault that's folded in 50 ns. A call that adds, evicts or removes an entry checks the links first, so an eviction takes about 1 µs.
 
@@ -136,13 +136,13 @@ fn main() {
 
 **A tally that has since caught up in every subsystem isn't refused,** even if it did so with other faults. Its save then takes over, and the history that it missed is lost. So save soon after a restore. Nor can `save` protect an area that's still misread when it's called.
 
-**Further memory.** Neither call uses the heap. From C on x86-64, they need this beside the tally:
+**Further memory.** Neither call uses the heap. From C on x86-64, leave this much stack for each call. The figures hold only if the firmware is linked with `-Wl,-z,now` or `-static`. Each covers the whole call, from a function that keeps its result in a local. Add your other locals, the calls that led there, your `visit` and any interrupts.
 
 | Call | Bytes of stack |
 |-|-|
-| `restore` | 1,400 |
-| `save`, with its result of 528 bytes in a local | 998 |
-| Any other | 500 |
+| `restore` | 2,100 |
+| `save`, with its result of 528 bytes, and copying the save to its area | 2,200 |
+| Any other | 700 |
 
 The areas take 1,024 more during a restore or a save, or none if the storage can be read in place.
 
@@ -223,6 +223,7 @@ Most claims are in faulttally.stet. Those on what `check` notices are in proofs/
 - Whether `restore` reports an area as good, blank or spoiled, and which it says it used.
 - Which of two good saves is the newest, unless one has just been written beside the other.
 - That a save has the layout above. Two are compared with bytes that were made independently, and one from before there was a watch is restored.
-- The calls from C, the sizes of a tally and of `save`'s result, and a bound on the library's own stack frames, which the C host asserts.
+- The calls from C, and the sizes of a tally and of `save`'s result.
+- The stack figures. Each call runs on just that much, as its program's first, built by gcc at `-O0`, `-Os` and `-O2` and linked both ways. Those for `restore` and `save` are also compared with the bounds in the generated header.
 
 The odds against random damage are CRC-32's. It's proved that the checksum is that one, but the odds are neither proved nor tested here.

@@ -20,10 +20,13 @@ stack_for() {
   sed -n "s/^| $1 | \([0-9,]*\) |\$/\1/p" README.md | tr -d ,
 }
 
-run_host firmware -O2
+run_host firmware -O2 -Wl,-z,now
 
-for level in -O0 -Os -O2; do
-  echo "With $level:"
-  run_host stack $level -DRESTORE_STACK="$(stack_for '`restore`')" \
-    -DSAVE_STACK="$(stack_for '`save`, with .*')" -DOTHER_STACK="$(stack_for 'Any other')"
+# The figures hold for either way of linking that keeps the dynamic loader out of a call.
+for linking in -Wl,-z,now -static; do
+  for level in -O0 -Os -O2; do
+    echo "With $level $linking:"
+    run_host stack $level $linking -DRESTORE_STACK="$(stack_for '`restore`')" \
+      -DSAVE_STACK="$(stack_for '`save`, with .*')" -DOTHER_STACK="$(stack_for 'Any other')"
+  done
 done

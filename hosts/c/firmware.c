@@ -6,7 +6,7 @@
 
 _Static_assert(sizeof(faulttally_Tally) <= 512, "a tally has to fit in half a kilobyte");
 _Static_assert(sizeof(faulttally_SaveOrNoneOrDamageOrOutOfTurn) <= 528, "README.md says so");
-_Static_assert(faulttally_stet_own_stack <= 1536, "README.md says so");
+_Static_assert(faulttally_stet_own_stack <= 1536, "the library's own frames have grown");
 
 static faulttally_Tally tally;
 static faulttally_U8Array512 area_a, area_b;  // These stand for flash.

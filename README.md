@@ -56,7 +56,7 @@ Times can be in any unit, but the clock mustn't wrap or start over, or old entri
 
 It notices any other change to one key, and any change to one link. Changes to several at once pass if they leave a sound table, so a tally that was wiped to zeros passes as an empty one.
 
-**From C,** build with `stet release faulttally.stet --lib c --freestanding -o dist/c`. hosts/c/firmware.c shows the calls, and test/hosts.sh how to link. **Link with `-Wl,-z,now` or `-static`,** or the dynamic loader takes some 3,000 more bytes of stack in the middle of a call. On x86-64 the library has about 32 KB of code, and "Further memory" gives its stack. Stet can't yet build for a microcontroller, or any 32-bit processor.
+**From C,** build with `stet release faulttally.stet --lib c --freestanding -o dist/c`. hosts/c/firmware.c shows the calls, and test/hosts.sh how to link. **Link with `-Wl,-z,now` or `-static`,** or the dynamic loader takes some 3,000 more bytes of stack in the middle of a call. On x86-64 the library has about 33 KB of code, and "Further memory" gives its stack. Stet can't yet build for a microcontroller, or any 32-bit processor.
 
 **Speed.** On a full table and an x86-64 server, bench/main.stet records a repeat in about 20 ns, and a fault that's folded in 50 ns. A call that adds, evicts or removes an entry checks the links first, so an eviction takes about 1 µs.
 
@@ -87,35 +87,48 @@ faulttally_Tally_stop_watching(&tally);
 The firmware sets aside two lasting areas, A and B, of 512 bytes each. It shows the package their bytes, and does the writing itself.
 
 ```stet
-import pocket/faulttally { AreaBytes, Fault, Tally }
+import pocket/faulttally { Area, AreaBytes, Fault, Tally }
 
 const stalled = Fault { subsystem: :pump, code: 2, severity: :serious }
 
-data Flash { a: AreaBytes = [255; 512], b: AreaBytes = [255; 512] }
+// The firmware's driver for the two areas.
+port Flash {
+  read(area: Area) -> AreaBytes
+  write(area: Area, bytes: AreaBytes)
+}
 
-fn start_up(flash: Flash) -> Tally {
+fn start_up() -> Tally {
   var tally = Tally.new()
+
   // With a lasting clock, the self-test can record its faults here.
-  restored = tally.restore(flash.a, flash.b)
+  restored = tally.restore(Flash.read(:a), Flash.read(:b))
   Console.print("A is {restored.a.name}, and B is {restored.b.name}")
   tally
 }
 
-fn save(tally: Tally, edit flash: Flash) {
-  next = tally.save(flash.a, flash.b) else return  // Nothing has changed.
-  match next.area {
-    :a => flash.a = next.bytes
-    :b => flash.b = next.bytes
-  }
+fn save(tally: Tally) {
+  next = tally.save(Flash.read(:a), Flash.read(:b)) else return  // Nothing has changed.
+  Flash.write(next.area, next.bytes)
+}
+
+fn switch_on() {
+  var tally = start_up()
+  switched_on = tally.latest_time() else 0  // Without a lasting clock, count on from here.
+  _ = tally.record(stalled, :extraction, switched_on + 1200)
+  save(tally)
+}
+
+// This stands in for real storage.
+data Memory { areas: [AreaBytes; 2] = [[255; 512]; 2] }
+
+Memory is Flash {
+  fn read(self, area: Area) -> AreaBytes { @areas[Int(area)] }
+  fn write(edit self, area: Area, bytes: AreaBytes) { @areas[Int(area)] = bytes }
 }
 
 fn main() {
-  var flash = Flash {}
-  for _ in 0..3 {
-    var tally = start_up(flash)
-    switched_on = tally.latest_time() else 0  // Without a lasting clock, count on from here.
-    _ = tally.record(stalled, :extraction, switched_on + 1200)
-    save(tally, edit flash)
+  with Flash = Memory {} {
+    for _ in 0..3 { switch_on() }
   }
 }
 ```

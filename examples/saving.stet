@@ -1,0 +1,44 @@
+import faulttally { Area, AreaBytes, Fault, Tally }
+
+const stalled = Fault { subsystem: :pump, code: 2, severity: :serious }
+
+// The firmware's driver for the two areas.
+port Flash {
+  read(area: Area) -> AreaBytes
+  write(area: Area, bytes: AreaBytes)
+}
+
+fn start_up() -> Tally {
+  var tally = Tally.new()
+
+  // With a lasting clock, the self-test can record its faults here.
+  restored = tally.restore(Flash.read(:a), Flash.read(:b))
+  Console.print("A is {restored.a.name}, and B is {restored.b.name}")
+  tally
+}
+
+fn save(tally: Tally) {
+  next = tally.save(Flash.read(:a), Flash.read(:b)) else return  // Nothing has changed.
+  Flash.write(next.area, next.bytes)
+}
+
+fn switch_on() {
+  var tally = start_up()
+  switched_on = tally.latest_time() else 0  // Without a lasting clock, count on from here.
+  _ = tally.record(stalled, :extraction, switched_on + 1200)
+  save(tally)
+}
+
+// This stands in for real storage.
+data Memory { areas: [AreaBytes; 2] = [[255; 512]; 2] }
+
+Memory is Flash {
+  fn read(self, area: Area) -> AreaBytes { @areas[Int(area)] }
+  fn write(edit self, area: Area, bytes: AreaBytes) { @areas[Int(area)] = bytes }
+}
+
+fn main() {
+  with Flash = Memory {} {
+    for _ in 0..3 { switch_on() }
+  }
+}

@@ -1,6 +1,35 @@
+import faulttally { area_size }
 import system { FakeLog, FakeStdout }
+import ../tests/storage { Storage, after_two_saves }
 
-with Console = FakeStdout.new(), Log = FakeLog.new()
+type BitIndex = Int where 0 <= it < 8 * area_size
+
+// What becomes of a write.
+type Wear = unworn | takes_nothing | flips(BitIndex)
+
+data FakeFlash { storage: Storage = Storage {}, wear: Wear = :unworn }
+
+FakeFlash is Flash {
+  fn read(self, area: Area) -> AreaBytes {
+    if area == :a { @storage.a } else { @storage.b }
+  }
+
+  fn write(edit self, area: Area, bytes: AreaBytes) {
+    edit target = if area == :a { @storage.a } else { @storage.b }
+    match @wear {
+      :unworn => target = bytes
+      :takes_nothing => {}
+      :flips(bit) => target = with_flipped(bytes, bit)
+    }
+  }
+}
+
+fn with_flipped(take bytes: AreaBytes, bit: BitIndex) -> AreaBytes {
+  bytes[bit / 8] ^= u8(1) << (bit % 8)
+  bytes
+}
+
+with Console = FakeStdout.new(), Log = FakeLog.new(), Flash = FakeFlash {}
 
 fn printed() -> List<Text> { Console.out.utf8_lossy().lines().map(line => "{line}") }
 
@@ -8,4 +37,17 @@ test "each start finds one more save" {
   expect main() == 0
   expect printed()
     == ["A is blank, and B is blank", "A is good, and B is blank", "A is good, and B is good"]
+}
+
+const leak = Fault { subsystem: :steam, code: 7, severity: :critical }
+
+test "a write that a worn area didn't take is reported, and the other area is spared" {
+  var (tally, before) = after_two_saves()
+  Flash.storage = before
+  Flash.wear = each(:takes_nothing, :flips(800), :unworn)
+  _ = tally.record(leak, :idle, 300)
+  for _ in 0..2 { save(tally) }
+  expect Flash.storage.b == before.b
+  expect printed()
+    == List.filled(if Flash.wear == :unworn { 0 } else { 2 }, "The write to area a failed")
 }

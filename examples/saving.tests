@@ -1,11 +1,12 @@
 import faulttally { area_size }
 import system { FakeLog, FakeStdout }
-import ../tests/storage { Storage, after_two_saves }
+import ../tests/storage { Storage, after_two_saves, have_same_contents }
 
+type ByteIndex = Int where 0 <= it < area_size
 type BitIndex = Int where 0 <= it < 8 * area_size
 
 // What becomes of a write.
-type Wear = unworn | takes_nothing | flips(BitIndex)
+type Wear = unworn | takes_nothing | flips(BitIndex) | stops_at(ByteIndex) | is_stuck_at(u8)
 
 data FakeFlash { storage: Storage = Storage {}, wear: Wear = :unworn }
 
@@ -20,6 +21,8 @@ FakeFlash is Flash {
       :unworn => target = bytes
       :takes_nothing => {}
       :flips(bit) => target = with_flipped(bytes, bit)
+      :stops_at(end) => target[..end].copy_from(bytes[..end])
+      :is_stuck_at(byte) => target.fill(byte)
     }
   }
 }
@@ -50,4 +53,19 @@ test "a write that a worn area didn't take is reported, and the other area is sp
   expect Flash.storage.b == before.b
   expect printed()
     == List.filled(if Flash.wear == :unworn { 0 } else { 2 }, "The write to area a failed")
+}
+
+test "however writes go wrong, a restart has the last save that wasn't reported" (
+  writes: List<Wear>,
+) {
+  var tally = start_up(), kept = copy tally
+  for time, wear in writes {
+    Flash.wear = wear
+    _ = tally.record(leak, :idle, u32(time))
+    Console.out.clear()
+    save(tally)
+    expect printed().is_empty() == (wear == :unworn)
+    if printed().is_empty() { kept = tally }
+    expect have_same_contents(start_up(), kept)
+  }
 }

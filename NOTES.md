@@ -16,6 +16,7 @@ None.
 10. A new tally that's restored watches just what the save it used was watching.
 11. Saving never gives bytes to write while the tally is behind the newest good save.
 12. An undamaged tally is never behind a save that it restored or made, whatever it has recorded, evicted or removed since.
+13. A save never goes to the area that has the newest good one, even if the other is worn out.
 
 ## Other rules
 - A fault's severity is part of its identity, so one code that's reported at two severities gets two entries.

@@ -109,6 +109,9 @@ fn start_up() -> Tally {
 fn save(tally: Tally) {
   next = tally.save(Flash.read(:a), Flash.read(:b)) else return  // Nothing has changed.
   Flash.write(next.area, next.bytes)
+  if Flash.read(next.area) != next.bytes {
+    Console.print("The write to area {next.area.name} failed")
+  }
 }
 
 fn switch_on() {
@@ -134,6 +137,8 @@ fn main() {
 ```
 
 **Writing.** Write all 512 bytes, from the first to the last. You may erase that area first, but erasing it mustn't touch the other. Always pass what the areas hold now: a copy from before the last write could send a save over the newest one.
+
+**Read each write back,** from the storage itself and not a cache, and compare it with the bytes that you were given. If they differ, the write didn't take, so report that, as the example does. Nothing else will: a worn area can keep its old save, and a restart then calls it good. You may save again, which names the same area. **Never write to the other one instead,** since it has the newest good save. So until the worn area takes a write, nothing more is saved.
 
 **Areas.** An area is `good` if it holds a whole save, `blank` if it's all 0 or all 255, and otherwise `spoiled`. A save goes to the area that doesn't hold the newest good one, or to A if neither is good. If the newest already has the same entries, totals and watch, there's nothing to write.
 
@@ -236,6 +241,7 @@ Most claims are in faulttally.stet. Those on what `check` notices are in proofs/
 - Whether `restore` reports an area as good, blank or spoiled, and which it says it used.
 - Which of two good saves is the newest, unless one has just been written beside the other.
 - That a save has the layout above. Two are compared with bytes that were made independently, and one from before there was a watch is restored.
+- The example of saving, which is examples/saving.stet, and that it reports each write that didn't take.
 - The calls from C, and the sizes of a tally and of `save`'s result.
 - The stack figures. Each call runs on just that much, as its program's first, built by gcc at `-O0`, `-Os` and `-O2` and linked both ways. Those for `restore` and `save` are also compared with the bounds in the generated header.
 

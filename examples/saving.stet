@@ -20,6 +20,9 @@ fn start_up() -> Tally {
 fn save(tally: Tally) {
   next = tally.save(Flash.read(:a), Flash.read(:b)) else return  // Nothing has changed.
   Flash.write(next.area, next.bytes)
+  if Flash.read(next.area) != next.bytes {
+    Console.print("The write to area {next.area.name} failed")
+  }
 }
 
 fn switch_on() {

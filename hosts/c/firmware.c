@@ -60,7 +60,12 @@ static bool save(const faulttally_Tally *running, size_t size) {
   faulttally_SaveOrNoneOrDamageOrOutOfTurn next = faulttally_Tally_save(running, &area_a, &area_b);
   assert(next.kind == faulttally_SaveOrNoneOrDamageOrOutOfTurn_ok);
   if (!next.ok.is_some) return false;
-  memcpy(next.ok.value.area == faulttally_Area_a ? &area_a : &area_b, &next.ok.value.bytes, size);
+  faulttally_U8Array512 *area = next.ok.value.area == faulttally_Area_a ? &area_a : &area_b;
+  memcpy(area, &next.ok.value.bytes, size);
+
+  // Only reading it back shows whether a write took.
+  bool has_taken = memcmp(area, &next.ok.value.bytes, sizeof *area) == 0;
+  assert(has_taken == (size == faulttally_area_size));
   return true;
 }
 

@@ -91,7 +91,7 @@ import pocket/faulttally { Area, AreaBytes, Fault, Tally }
 
 const stalled = Fault { subsystem: :pump, code: 2, severity: :serious }
 
-// The firmware's driver for the two areas.
+// The firmware's driver for the two areas. `read` makes a copy, since storage can misread.
 port Flash {
   read(area: Area) -> AreaBytes
   write(area: Area, bytes: AreaBytes)
@@ -136,6 +136,8 @@ fn main() {
 }
 ```
 
+**Reading. Copy any storage that can misread into RAM, and pass the copies.** A call reads the same byte several times, so a bit that's wrong in just one of those reads gets past the CRC, and a wrong count or severity is restored as good. In a copy, that bit is wrong every time, and the area is reported as spoiled. Pass an area in place only if its bytes can't change during a call, whether by a misread or by a write.
+
 **Writing.** Write all 512 bytes, from the first to the last. You may erase that area first, but erasing it mustn't touch the other. Always pass what the areas hold now: a copy from before the last write could send a save over the newest one.
 
 **Read each write back,** from the storage itself and not a cache, and compare it with the bytes that you were given. If they differ, the write didn't take, so report that, as the example does. Nothing else will: a worn area can keep its old save, and a restart then calls it good. You may save again, which names the same area. **Never write to the other one instead,** since it has the newest good save. So until the worn area takes a write, nothing more is saved.
@@ -162,7 +164,7 @@ fn main() {
 | `save`, with its result of 528 bytes, and copying the save to its area | 2,200 |
 | Any other | 700 |
 
-The areas take 1,024 more during a restore or a save, or none if the storage can be read in place.
+Copies of the areas take 1,024 bytes more, during a restore or a save.
 
 With full tables whose keys all collide, a restore takes about 110 µs, and a save 50 µs.
 
@@ -241,7 +243,7 @@ Most claims are in faulttally.stet. Those on what `check` notices are in proofs/
 - Whether `restore` reports an area as good, blank or spoiled, and which it says it used.
 - Which of two good saves is the newest, unless one has just been written beside the other.
 - That a save has the layout above. Two are compared with bytes that were made independently, and one from before there was a watch is restored.
-- The example of saving, which is examples/saving.stet, and that it reports each write that didn't take.
+- The example of saving, which is examples/saving.stet, and that it reports each write that didn't take, and restores no misread bit.
 - The calls from C, and the sizes of a tally and of `save`'s result.
 - The stack figures. Each call runs on just that much, as its program's first, built by gcc at `-O0`, `-Os` and `-O2` and linked both ways. Those for `restore` and `save` are also compared with the bounds in the generated header.
 

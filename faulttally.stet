@@ -407,7 +407,8 @@ pub fn Tally.entries(self) -> List<Entry> fails Damage {
 export fn Tally.check(self) fails Damage { @slots.check() }
 
 // Takes in the newest good save, if there is one, and keeps what has been recorded so far. It takes
-// the saved watch too, unless the tally already has one.
+// the saved watch too, unless the tally already has one. The areas' bytes mustn't change during
+// this call or a save, so pass copies of any storage that can misread.
 export fn Tally.restore(edit self, a: AreaBytes, b: AreaBytes) -> Restored
     fails Damage | OutOfTurn {
   claim if not ((old self).check() succeeds) {

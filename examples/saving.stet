@@ -2,7 +2,7 @@ import faulttally { Area, AreaBytes, Fault, Tally }
 
 const stalled = Fault { subsystem: :pump, code: 2, severity: :serious }
 
-// The firmware's driver for the two areas.
+// The firmware's driver for the two areas. `read` makes a copy, since storage can misread.
 port Flash {
   read(area: Area) -> AreaBytes
   write(area: Area, bytes: AreaBytes)

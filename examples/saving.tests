@@ -8,11 +8,16 @@ type BitIndex = Int where 0 <= it < 8 * area_size
 // What becomes of a write.
 type Wear = unworn | takes_nothing | flips(BitIndex) | stops_at(ByteIndex) | is_stuck_at(u8)
 
-data FakeFlash { storage: Storage = Storage {}, wear: Wear = :unworn }
+data FakeFlash {
+  storage: Storage = Storage {},
+  wear: Wear = :unworn,
+  misread: BitIndex? = none,  // This bit is wrong in the next read of B, and in no other.
+}
 
 FakeFlash is Flash {
-  fn read(self, area: Area) -> AreaBytes {
-    if area == :a { @storage.a } else { @storage.b }
+  fn read(edit self, area: Area) -> AreaBytes {
+    if area == :a { return @storage.a }
+    if @misread.take() is some(bit) { with_flipped(@storage.b, bit) } else { @storage.b }
   }
 
   fn write(edit self, area: Area, bytes: AreaBytes) {
@@ -67,5 +72,16 @@ test "however writes go wrong, a restart has the last save that wasn't reported"
     expect printed().is_empty() == (wear == :unworn)
     if printed().is_empty() { kept = tally }
     expect have_same_contents(start_up(), kept)
+  }
+}
+
+test "whichever bit is misread once, the area is spoiled, and no wrong entry is restored" {
+  Flash.storage = after_two_saves().1
+  for bit in 0..8 * area_size {
+    Flash.misread = bit
+    Console.out.clear()
+    tally = start_up()
+    expect printed() == ["A is good, and B is spoiled"]
+    expect tally.entries().size == 1 and tally.get(stalled, :idle)?.count == 1
   }
 }

@@ -9,7 +9,10 @@ _Static_assert(sizeof(faulttally_SaveOrNoneOrDamageOrOutOfTurn) <= 528, "README.
 _Static_assert(faulttally_stet_own_stack <= 1536, "the library's own frames have grown");
 
 static faulttally_Tally tally;
-static faulttally_U8Array512 area_a, area_b;  // These stand for flash.
+
+// These stand for flash. They're in RAM, so they can be passed in place. Storage that can misread
+// has to be copied first.
+static faulttally_U8Array512 area_a, area_b;
 
 static const faulttally_Fault overheated = {
     .subsystem = faulttally_Subsystem_boiler, .code = 1, .severity = faulttally_Severity_critical};

@@ -1,4 +1,4 @@
-import faulttally { area_size }
+import faulttally { Occurrences, area_size }
 import system { FakeLog, FakeStdout }
 import ../tests/storage { Storage, after_two_saves, have_same_contents }
 
@@ -83,5 +83,22 @@ test "whichever bit is misread once, the area is spoiled, and no wrong entry is 
     tally = start_up()
     expect printed() == ["A is good, and B is spoiled"]
     expect tally.entries().size == 1 and tally.get(stalled, :idle)?.count == 1
+  }
+}
+
+test "a clock that would pass the highest time stays there, and the example goes on saving" {
+  bad_time = u32(each(4_294_967_295, 4_294_966_096))
+  var tally = start_up()
+  _ = tally.record(stalled, :idle, bad_time)
+  _ = tally.remove(stalled, :idle)
+  save(tally)
+
+  for count in 1..=3 {
+    switch_on()
+    restarted = start_up()
+    expect restarted.get(stalled, :extraction)
+      == Occurrences { count: u16(count), first: 4_294_967_295, last: 4_294_967_295 }
+    expect restarted.total(:pump)?.occurrences
+      == Occurrences { count: 1, first: bad_time, last: bad_time }
   }
 }

@@ -116,8 +116,10 @@ fn save(tally: Tally) {
 
 fn switch_on() {
   var tally = start_up()
-  switched_on = tally.latest_time() else 0  // Without a lasting clock, count on from here.
-  _ = tally.record(stalled, :extraction, switched_on + 1200)
+
+  // Without a lasting clock, count on from the latest time, and stay at the highest.
+  switched_on = tally.latest_time() else 0
+  _ = tally.record(stalled, :extraction, switched_on.saturating_add(1200))
   save(tally)
 }
 
@@ -147,6 +149,8 @@ fn main() {
 **Don't copy an area from another machine.** The saves' numbers alone decide which is newest, and each machine counts its own. A copied area can be taken for the newest and hide this machine's history, which the next save then writes over. Or it can be passed over, though it was written last.
 
 **Start-up faults.** A restore starts from the save, and combines totals of the same subsystem, and entries for the same combination. Each other start-up entry then arrives as a new fault would, with its whole count and both times. They arrive by earliest first time, then most serious, then lowest subsystem, code and phase. With no good save, the entries, totals and watch stay as they are. Firmware without a lasting clock has to restore before it records anything.
+
+**A bad time stays until the history is dropped.** If a fault is recorded at too high a time, such as 4,294,967,295 from a clock that returns -1, `latest_time` is never lower again. Removing the entry only moves that time to its total, which is saved too. So count on with an addition that stops at the highest time, as the example does. It goes on recording and saving, but all its new faults then have that time. To drop the history, erase both areas, and restore a new tally, since the old one would save the time again.
 
 **Refusals.** A tally is restored once, before it's ever saved, even if both areas are blank. Otherwise the call fails with `OutOfTurn.not_restored` or `OutOfTurn.already_restored`. If the tally fails `check`, both calls fail with that `Damage` instead. A refusal changes nothing. Firmware that never saves needn't restore.
 
@@ -243,7 +247,7 @@ Most claims are in faulttally.stet. Those on what `check` notices are in proofs/
 - Whether `restore` reports an area as good, blank or spoiled, and which it says it used.
 - Which of two good saves is the newest, unless one has just been written beside the other.
 - That a save has the layout above. Two are compared with bytes that were made independently, and one from before there was a watch is restored.
-- The example of saving, which is examples/saving.stet, and that it reports each write that didn't take, and restores no misread bit.
+- The example of saving, which is examples/saving.stet, and that it reports each write that didn't take, restores no misread bit, and goes on at the highest time.
 - The calls from C, and the sizes of a tally and of `save`'s result.
 - The stack figures. Each call runs on just that much, as its program's first, built by gcc at `-O0`, `-Os` and `-O2` and linked both ways. Those for `restore` and `save` are also compared with the bounds in the generated header.
 

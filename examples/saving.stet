@@ -27,8 +27,10 @@ fn save(tally: Tally) {
 
 fn switch_on() {
   var tally = start_up()
-  switched_on = tally.latest_time() else 0  // Without a lasting clock, count on from here.
-  _ = tally.record(stalled, :extraction, switched_on + 1200)
+
+  // Without a lasting clock, count on from the latest time, and stay at the highest.
+  switched_on = tally.latest_time() else 0
+  _ = tally.record(stalled, :extraction, switched_on.saturating_add(1200))
   save(tally)
 }
 

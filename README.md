@@ -87,7 +87,7 @@ faulttally_Tally_stop_watching(&tally);
 The firmware sets aside two lasting areas, A and B, of 512 bytes each. It shows the package their bytes, and does the writing itself.
 
 ```stet
-import pocket/faulttally { Area, AreaBytes, Fault, Tally }
+import pocket/faulttally { Area, AreaBytes, Fault, OutOfTurn, Subsystem, Tally }
 
 const stalled = Fault { subsystem: :pump, code: 2, severity: :serious }
 
@@ -114,13 +114,24 @@ fn save(tally: Tally) {
   }
 }
 
+fn read_out(tally: Tally) {
+  tally.each_entry(entry => Console.print("{entry}"))
+  for subsystem in Subsystem.all {
+    if tally.total(subsystem) is some(total) { Console.print("{subsystem.name}: {total}") }
+  }
+}
+
 fn switch_on() {
   var tally = start_up()
 
   // Without a lasting clock, count on from the latest time, and stay at the highest.
   switched_on = tally.latest_time() else 0
   _ = tally.record(stalled, :extraction, switched_on.saturating_add(1200))
-  save(tally)
+  save(tally) catch OutOfTurn.behind {
+    Console.print("The tally is behind the newest save. It had:")
+    read_out(tally)
+    tally = start_up()
+  }
 }
 
 // This stands in for real storage.
@@ -155,7 +166,7 @@ fn main() {
 **Refusals.** A tally is restored once, before it's ever saved, even if both areas are blank. Otherwise the call fails with `OutOfTurn.not_restored` or `OutOfTurn.already_restored`. If the tally fails `check`, both calls fail with that `Damage` instead. A refusal changes nothing. Firmware that never saves needn't restore.
 
 **Falling behind.** Failing those, `save` is refused with `OutOfTurn.behind` if the tally is behind the newest good save. Take each subsystem's entries and total together. The tally is *behind* if, in any subsystem, the save has a higher count or a worse severity. Counts are compared as stopping at 65,535. It makes no difference why: the storage may have been misread or not ready at the restore, another tally may have saved since, or damage may have lowered a count. Then do one of these:
-- **Keep the history.** Read the tally out with `each_entry` and `total`, and restore a new one. What only the old tally had isn't carried over.
+- **Keep the history.** Read the tally out with `each_entry` and `total`, and restore a new one, as the example does. What only the old tally had isn't carried over.
 - **Drop the history on purpose.** Erase both areas, and save again.
 
 **A tally that has since caught up in every subsystem isn't refused,** even if it did so with other faults. Its save then takes over, and the history that it missed is lost. So save soon after a restore. Nor can `save` protect an area that's still misread when it's called.
@@ -247,7 +258,7 @@ Most claims are in faulttally.stet. Those on what `check` notices are in proofs/
 - Whether `restore` reports an area as good, blank or spoiled, and which it says it used.
 - Which of two good saves is the newest, unless one has just been written beside the other.
 - That a save has the layout above. Two are compared with bytes that were made independently, and one from before there was a watch is restored.
-- The example of saving, which is examples/saving.stet, and that it reports each write that didn't take, restores no misread bit, and goes on at the highest time.
+- The example of saving, which is examples/saving.stet, and that it reports each write that didn't take, restores no misread bit, and goes on when it's behind or at the highest time.
 - The calls from C, and the sizes of a tally and of `save`'s result.
 - The stack figures. Each call runs on just that much, as its program's first, built by gcc at `-O0`, `-Os` and `-O2` and linked both ways. Those for `restore` and `save` are also compared with the bounds in the generated header.
 

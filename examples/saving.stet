@@ -1,4 +1,4 @@
-import faulttally { Area, AreaBytes, Fault, Tally }
+import faulttally { Area, AreaBytes, Fault, OutOfTurn, Subsystem, Tally }
 
 const stalled = Fault { subsystem: :pump, code: 2, severity: :serious }
 
@@ -25,13 +25,24 @@ fn save(tally: Tally) {
   }
 }
 
+fn read_out(tally: Tally) {
+  tally.each_entry(entry => Console.print("{entry}"))
+  for subsystem in Subsystem.all {
+    if tally.total(subsystem) is some(total) { Console.print("{subsystem.name}: {total}") }
+  }
+}
+
 fn switch_on() {
   var tally = start_up()
 
   // Without a lasting clock, count on from the latest time, and stay at the highest.
   switched_on = tally.latest_time() else 0
   _ = tally.record(stalled, :extraction, switched_on.saturating_add(1200))
-  save(tally)
+  save(tally) catch OutOfTurn.behind {
+    Console.print("The tally is behind the newest save. It had:")
+    read_out(tally)
+    tally = start_up()
+  }
 }
 
 // This stands in for real storage.

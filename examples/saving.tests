@@ -102,3 +102,18 @@ test "a clock that would pass the highest time stays there, and the example goes
       == Occurrences { count: 1, first: bad_time, last: bad_time }
   }
 }
+
+test "a tally that's behind is read out, and a new one is restored" {
+  before = after_two_saves().1
+  Flash.storage = before
+  Flash.misread = 800
+  switch_on()
+  expect Flash.storage == before
+  expect printed() is [
+    "A is good, and B is spoiled",
+    "The tally is behind the newest save. It had:",
+    one,
+    other,
+    "A is good, and B is good",
+  ] and one.contains("extraction") != other.contains("extraction")
+}

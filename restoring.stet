@@ -37,10 +37,7 @@ fn Tally.start_from(edit self, save: AreaBytes) fails Damage {
   }
 
   proof slots.counts_nothing(waiting)
-  prove every subsystem: Subsystem { start_up.count_for(subsystem) >= 0 } by {
-    slots.counts_each_share(start_up, subsystem)
-  }
-
+  prove every subsystem: Subsystem { start_up.count_for(subsystem) >= 0 }
   proof keeps_up(self, saved)
 }
 
@@ -74,7 +71,6 @@ fn Tally.combine_entries(edit self, edit waiting: Slots) fails Damage {
 
   for slot in 0..capacity {
     invariant @has_combined(old self, old waiting, waiting)
-    invariant @slots.has_severities_of(old @slots)
 
     if @slots.find(waiting.keys[slot]) is not none { @take_in(edit waiting, slot) }
   }

@@ -124,18 +124,6 @@ proof fn sums_up_table(held: Overall, subsystem: Subsystem, slots: Slots) {
   claim held.describes(subsystem, slots)
 
   counts_rows(slots, subsystem, capacity)
-  prove every slot, key in slots.keys {
-    slots.is_vacant(slot) or slots.stored(key) == slots.counters.get(slot)
-  }
-
-  prove every key: u16 {
-    if slots.has_counted(key) {
-      any at in 0..capacity { row_for(slots, at).is_for(key) }
-    }
-  } by {
-    if slots.keys.find(key) is some(slot) { prove row_for(slots, slot).is_for(key) }
-  }
-
   finds_worst(slots, subsystem, at => row_for(slots, at))
 }
 

@@ -149,7 +149,7 @@ fn main() {
 }
 ```
 
-**Reading. Copy any storage that can misread into RAM, and pass the copies.** A call reads the same byte several times, so a bit that's wrong in just one of those reads gets past the CRC, and a wrong count or severity is restored as good. In a copy, that bit is wrong every time, and the area is reported as spoiled. Pass an area in place only if its bytes can't change during a call, whether by a misread or by a write.
+**Copy any storage that can misread into RAM, and pass the copies.** A call reads the same byte several times, so a bit that's wrong in just one of those reads gets past the CRC, and a wrong count or severity is restored as good. In a copy, that bit is wrong every time, and the area is reported as spoiled. Pass an area in place only if its bytes can't change during a call, whether by a misread or by a write.
 
 **Writing.** Write all 512 bytes, from the first to the last. You may erase that area first, but erasing it mustn't touch the other. Always pass what the areas hold now: a copy from before the last write could send a save over the newest one.
 
@@ -165,7 +165,7 @@ fn main() {
 
 **Refusals.** A tally is restored once, before it's ever saved, even if both areas are blank. Otherwise the call fails with `OutOfTurn.not_restored` or `OutOfTurn.already_restored`. If the tally fails `check`, both calls fail with that `Damage` instead. A refusal changes nothing. Firmware that never saves needn't restore.
 
-**Falling behind.** Failing those, `save` is refused with `OutOfTurn.behind` if the tally is behind the newest good save. Take each subsystem's entries and total together. The tally is *behind* if, in any subsystem, the save has a higher count or a worse severity. Counts are compared as stopping at 65,535. It makes no difference why: the storage may have been misread or not ready at the restore, another tally may have saved since, or damage may have lowered a count. Then do one of these:
+**Falling behind.** If none of those applies, `save` is still refused, with `OutOfTurn.behind`, if the tally is behind the newest good save. Take each subsystem's entries and total together. The tally is *behind* if, in any subsystem, the save has a higher count or a worse severity. Counts are compared as stopping at 65,535. It makes no difference why: the storage may have been misread or not ready at the restore, another tally may have saved since, or damage may have lowered a count. Then do one of these:
 - **Keep the history.** Read the tally out with `each_entry` and `total`, and restore a new one, as the example does. What only the old tally had isn't carried over.
 - **Drop the history on purpose.** Erase both areas, and save again.
 

@@ -308,9 +308,19 @@ export fn Tally.remove(edit self, fault: Fault, phase: Phase) -> Occurrences? fa
   place = try @slots.find(pack(fault, phase))
   occurrences = @slots.counters.get(place.slot)
   _ = @fold(fault, place)
-  prove occurrences.count == 0 or @slots.totals.reaches(fault.subsystem, Int(fault.severity) + 1)
-  proof keeps_severities(old @slots, @slots, fault, phase)
-  proof keeps_up(self, old self)
+  prove every subsystem: Subsystem {
+    (old self).slots.share_of(place.slot, subsystem)
+      == if subsystem == fault.subsystem { Int(occurrences.count) } else { 0 }
+  }
+
+  prove not @slots.is_behind(old @slots) by {
+    prove occurrences.count == 0 or @slots.totals.reaches(fault.subsystem, Int(fault.severity) + 1)
+    keeps_severities(old @slots, @slots, fault, phase)
+    keeps_up(self, old self)
+  }
+
+  // Without this, the flags' proof needs the long search.
+  proof eviction_keeps_flags(old self, self, Entry { fault, phase, occurrences })
   occurrences
 }
 
@@ -477,7 +487,7 @@ export fn Tally.save(self, a: AreaBytes, b: AreaBytes) -> Save? fails Damage | O
     succeeds
   }
 
-  // No save buries history that the tally lacks, however it came to lack it.
+  // It never gives bytes to write while it's behind, however it came to be.
   claim if succeeds and newest_save(a, b) is some(kept) { not @slots.is_behind(decode(kept)) }
 
   claim if succeeds and result is some(save) { save.follows(a, b) }
@@ -567,6 +577,8 @@ inline fn Tally.add(edit self, fault: Fault, phase: Phase, occurrences: Occurren
     proof eviction_keeps_flags(old self, self, held)
     proof eviction_takes_in(old self, self, held, key, occurrences)
     proof eviction_keeps_entries(old @slots, emptied, @slots, weakest)
+    prove held.occurrences.count == 0
+      or @slots.totals.reaches(held.fault.subsystem, Int(held.fault.severity) + 1)
     proof keeps_severities(old @slots, @slots, held.fault, held.phase)
     :replaced(held)
   } catch damage {

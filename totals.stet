@@ -27,6 +27,8 @@ pub fn Totals.add(edit self, fault: Fault, occurrences: Occurrences) {
     other == fault.subsystem or @get(other) == (old self).get(other)
   }
 
+  claim @has_severities_of(old self)
+
   at = Int(fault.subsystem)
   @counters.add(at, occurrences)
   @severities[at] |= bit_for(fault.severity)

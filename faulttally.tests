@@ -1,18 +1,11 @@
-import ./tests/storage { after_two_saves, overheated }
-
-fn pump(code: Int, severity: Severity) -> Fault {
-  Fault { subsystem: :pump, code: u8(code), severity }
-}
+import ./tests/samples { leak, overheated, pump, record_pumps }
+import ./tests/storage { after_two_saves }
 
 fn boiler(severity: Severity) -> Fault { Fault { subsystem: :boiler, code: 0, severity } }
 
-// Pump fault n occurred once, at the time 100 + n.
 fn full_of(severity: Severity) -> Tally {
   var tally = Tally.new()
-  for code in 0..capacity {
-    _ = tally.record(pump(code, severity), :idle, u32(100 + code))
-  }
-
+  record_pumps(edit tally, severity)
   tally
 }
 
@@ -310,7 +303,6 @@ test "a second tally doesn't bury the first one's save, and the other refusals c
   var (first, storage) = after_two_saves()
   var second = Tally.new(), restarted = Tally.new()
   _ = second.restore(storage.a, storage.b)
-  leak = Fault { subsystem: :steam, code: 7, severity: :critical }
   _ = first.record(leak, :idle, 300)
   expect storage.save(first) == :a
   expect storage.save(second) fails OutOfTurn.behind

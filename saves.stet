@@ -6,7 +6,7 @@ part proofs/rows
 import crc
 import ./checksum { checksum }
 import ./counters { Occurrences }
-import ./fault { Severity, Subsystem, is_key_of, level_of, subsystem_of, unpack }
+import ./fault { Severity, Subsystem, level_of, subsystem_of, unpack }
 import ./slots { Slots, capacity, share }
 import ./totals { Total }
 

@@ -1,5 +1,5 @@
 // A bad month for an espresso machine, and the report that its technician then reads.
-import faulttally { Fault, Occurrences, Phase, Subsystem, Tally, capacity }
+import faulttally { Fault, Occurrences, Subsystem, Tally, capacity }
 
 // The machine's clock counts the minutes since it was installed.
 const minutes_per_day = 24 * 60

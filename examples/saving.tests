@@ -1,5 +1,6 @@
 import faulttally { Occurrences, area_size }
 import system { FakeLog, FakeStdout }
+import ../tests/samples { leak }
 import ../tests/storage { Storage, after_two_saves, have_same_contents }
 
 type ByteIndex = Int where 0 <= it < area_size
@@ -46,8 +47,6 @@ test "each start finds one more save" {
   expect printed()
     == ["A is blank, and B is blank", "A is good, and B is blank", "A is good, and B is good"]
 }
-
-const leak = Fault { subsystem: :steam, code: 7, severity: :critical }
 
 test "a write that a worn area didn't take is reported, and the other area is spared" {
   var (tally, before) = after_two_saves()

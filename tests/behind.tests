@@ -1,10 +1,9 @@
 // A tally that's behind the newest good save isn't saved over it.
-import faulttally { Fault, Occurrences, OutOfTurn, Restored, Tally, Total, area_size }
-import ./storage { Storage, after_two_saves, overheated }
+import faulttally { OutOfTurn, Restored, Tally, Total, area_size }
+import ./samples { fault, overheated, seen, water }
+import ./storage { Storage, after_two_saves }
 
 const erased = Storage { a: [255; area_size], b: [255; area_size] }
-
-fn water(code: u8) -> Fault { Fault { subsystem: :water, code, severity: :minor } }
 
 fn restart(storage: Storage, expected: Restored) -> Tally {
   var tally = Tally.new()
@@ -18,7 +17,7 @@ test "storage that wasn't ready at the restore keeps its history" {
   expect storage.save(missed) fails OutOfTurn.behind
 
   tally = restart(storage, Restored { a: :good, b: :good, used: :b })
-  expect tally.get(overheated, :idle) == Occurrences { count: 3, first: 200, last: 220 }
+  expect tally.get(overheated, :idle) == seen(3, 200, 220)
   expect storage.save(tally) is none
 
   storage = erased
@@ -34,7 +33,7 @@ test "minor faults don't make up for a critical one that a misread bit hid" {
   var storage = after_two_saves().1, tally = restart_with_b_misread(storage)
   expect storage.save(tally) fails OutOfTurn.behind
   for time in [300, 310, 320] {
-    _ = tally.record(Fault { subsystem: :boiler, code: 2, severity: :minor }, :idle, u32(time))
+    _ = tally.record(fault(:minor, :boiler, 2), :idle, u32(time))
     expect storage.save(tally) fails OutOfTurn.behind
   }
 }
@@ -43,7 +42,7 @@ test "a tally that has caught up is saved, even if that was with another fault" 
   var storage = after_two_saves().1, tally = restart_with_b_misread(storage)
   for time in [300, 310, 320] {
     expect storage.save(tally) fails OutOfTurn.behind
-    _ = tally.record(Fault { subsystem: :boiler, code: 5, severity: :critical }, :idle, u32(time))
+    _ = tally.record(fault(:critical, :boiler, 5), :idle, u32(time))
   }
 
   expect storage.save(tally) == :a
@@ -67,8 +66,8 @@ test "folding isn't falling behind, even if the total saturates" {
   for _ in 0..10 { _ = tally.record(water(4), :idle, 310) }
   expect storage.save(tally) == :b
 
-  for code in [3, 4] { _ = tally.remove(water(u8(code)), :idle) }
-  flood = Occurrences { count: 65_535, first: 300, last: 310 }
+  for code in [3, 4] { _ = tally.remove(water(code), :idle) }
+  flood = seen(65_535, 300, 310)
   expect tally.total(:water) == Total { occurrences: flood, worst: :minor } and flood.is_saturated()
   expect storage.save(tally) == :a
 }

@@ -1,16 +1,7 @@
 // Saving and restoring, as the firmware sees them.
-import faulttally {
-  Fault, Occurrences, OutOfTurn, Phase, Restored, Severity, Subsystem, Tally, Total, area_size,
-}
+import faulttally { OutOfTurn, Phase, Restored, Tally, Total, area_size }
+import ./samples { fault, overheated, pump, record_pumps, seen, stalled, water }
 import ./storage { Storage, have_same_contents }
-
-fn fault(severity: Severity, subsystem: Subsystem, code: Int) -> Fault {
-  Fault { subsystem, code: u8(code), severity }
-}
-
-fn pump(code: Int) -> Fault { fault(:serious, :pump, code) }
-fn water(code: Int) -> Fault { fault(:minor, :water, code) }
-fn seen(count: u16, first: u32, last: u32) -> Occurrences { Occurrences { count, first, last } }
 
 fn restart(storage: Storage) -> (Tally, Restored) {
   var tally = Tally.new()
@@ -23,16 +14,16 @@ fn before_third_save() -> (Tally, Storage) {
   var storage = Storage {}, tally = Tally.new()
   expect tally.restore(storage.a, storage.b) == Restored { a: :blank, b: :blank, used: none }
   expect tally.latest_time() is none
-  for time in [1200, 1950] { _ = tally.record(pump(2), :extraction, u32(time)) }
+  for time in [1200, 1950] { _ = tally.record(stalled, :extraction, u32(time)) }
   expect storage.save(tally) == :a
   expect storage.save(tally) is none
-  _ = tally.record(pump(2), :extraction, 2000)
+  _ = tally.record(stalled, :extraction, 2000)
   expect storage.save(tally) == :b
 
   tally = Tally.new()
   expect tally.restore(storage.a, storage.b) == Restored { a: :good, b: :good, used: :b }
-  expect tally.get(pump(2), :extraction) == seen(3, 1200, 2000) and tally.latest_time() == 2000
-  _ = tally.record(pump(2), :extraction, 500)
+  expect tally.get(stalled, :extraction) == seen(3, 1200, 2000) and tally.latest_time() == 2000
+  _ = tally.record(stalled, :extraction, 500)
   (tally, storage)
 }
 
@@ -45,7 +36,7 @@ fn after_third_save() -> Storage {
 
 test "a restart uses the save that was made last, whatever its times" {
   (tally, restored) = restart(after_third_save())
-  expect restored.used == :a and tally.get(pump(2), :extraction) == seen(4, 500, 2000)
+  expect restored.used == :a and tally.get(stalled, :extraction) == seen(4, 500, 2000)
 }
 
 test "a power cut at any byte leaves the save before, and the next save spares that" {
@@ -57,7 +48,7 @@ test "a power cut at any byte leaves the save before, and the next save spares t
     storage.write(save, size, erased_to)
     is_finished = size == area_size
     expect tally.restore(storage.a, storage.b).used == if is_finished { :a } else { :b }
-    expect tally.get(pump(2), :extraction)
+    expect tally.get(stalled, :extraction)
       == if is_finished { seen(4, 500, 2000) } else { seen(3, 1200, 2000) }
 
     _ = tally.record(water(1), :idle, 2100)
@@ -71,7 +62,7 @@ test "a spoiled area is reported, and isn't used" {
   storage.a[at] ^= 1
   (older, restored) = restart(storage)
   expect restored == Restored { a: :spoiled, b: :good, used: :b }
-  expect older.get(pump(2), :extraction) == seen(3, 1200, 2000)
+  expect older.get(stalled, :extraction) == seen(3, 1200, 2000)
 
   storage.b[at] ^= 0x80
   var tally = Tally.new()
@@ -104,8 +95,8 @@ test "start-up entries and totals are combined with the saved ones" {
     _ = saved.record(water(3), :idle, if at == 0 { 10 } else { 20 })
   }
 
-  _ = saved.record(fault(:critical, :boiler, 1), :idle, 5)
-  _ = saved.remove(fault(:critical, :boiler, 1), :idle)
+  _ = saved.record(overheated, :idle, 5)
+  _ = saved.remove(overheated, :idle)
   var storage = storage_with(saved)
 
   for time in [30, 31] { _ = tally.record(water(3), :idle, u32(time)) }
@@ -124,28 +115,27 @@ test "start-up entries and totals are combined with the saved ones" {
   }
 }
 
-// Pump fault n occurred once, at the time 100 + n.
 fn storage_with_pumps(count: Int) -> Storage {
   var tally = Tally.new()
-  for code in 0..count { _ = tally.record(pump(code), :idle, u32(100 + code)) }
+  record_pumps(edit tally, :serious, count)
   storage_with(tally)
 }
 
 test "a full save evicts and folds only after its entries are combined" {
-  (storage, overheated) = (storage_with_pumps(32), fault(:critical, :boiler, 1))
+  storage = storage_with_pumps(32)
   var tally = Tally.new()
-  for at, found in [water(1), water(1), overheated, pump(0)] {
+  for at, found in [water(1), water(1), overheated, pump(0, :serious)] {
     _ = tally.record(found, :idle, u32(200 + at))
   }
 
   _ = tally.restore(storage.a, storage.b)
-  expect tally.get(pump(0), :idle) == seen(2, 100, 203)
+  expect tally.get(pump(0, :serious), :idle) == seen(2, 100, 203)
   expect tally.get(overheated, :idle) == seen(1, 202, 202)
   for code in 2..32 {
-    expect tally.get(pump(code), :idle) == seen(1, u32(100 + code), u32(100 + code))
+    expect tally.get(pump(code, :serious), :idle) == seen(1, u32(100 + code), u32(100 + code))
   }
 
-  expect tally.get(pump(1), :idle) is none and tally.get(water(1), :idle) is none
+  expect tally.get(pump(1, :serious), :idle) is none and tally.get(water(1), :idle) is none
   expect tally.total(:pump) == Total { occurrences: seen(1, 101, 101), worst: :serious }
   expect tally.total(:water) == Total { occurrences: seen(2, 200, 201), worst: :minor }
 }
@@ -181,7 +171,7 @@ test "a tally is restored once, before it's saved" {
   expect tally.save(storage.a, storage.b) fails OutOfTurn.not_restored
   expect tally.restore(storage.a, storage.b) succeeds
   expect tally.restore(storage.a, storage.b) fails OutOfTurn.already_restored
-  expect tally.get(pump(2), :extraction) == seen(4, 500, 2000)
+  expect tally.get(stalled, :extraction) == seen(4, 500, 2000)
   expect tally.get(water(1), :idle) == seen(1, 2100, 2100)
   expect storage.save(tally) == :b
 }

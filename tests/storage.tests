@@ -1,5 +1,6 @@
 // The firmware's side of saving, for the tests to share.
-import faulttally { Area, AreaBytes, Fault, Save, Subsystem, Tally, area_size }
+import faulttally { Area, AreaBytes, Save, Subsystem, Tally, area_size }
+import ./samples { overheated, stalled }
 
 pub data Storage { a: AreaBytes = [255; area_size], b: AreaBytes = [0; area_size] }
 
@@ -23,9 +24,6 @@ pub fn have_same_contents(one: Tally, other: Tally) -> Bool {
     and entries.all(entry => other.get(entry.fault, entry.phase) == entry.occurrences)
     and Subsystem.all.all(subsystem => one.total(subsystem) == other.total(subsystem))
 }
-
-pub const stalled = Fault { subsystem: :pump, code: 2, severity: :serious }
-pub const overheated = Fault { subsystem: :boiler, code: 1, severity: :critical }
 
 // A has one stall, and B has three of a critical fault as well. The tally made both saves.
 pub fn after_two_saves() -> (Tally, Storage) {

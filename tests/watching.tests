@@ -1,23 +1,12 @@
 // Watching one fault, as the firmware sees it.
 import codec
-import faulttally {
-  Combination, Entry, Fault, Occurrences, Phase, Restored, Severity, Subsystem, Tally, Total,
-}
+import faulttally { Combination, Entry, Fault, Phase, Restored, Severity, Tally, Total }
+import ./samples { fault, pump, record_pumps, seen, single, stalled, water }
 import ./storage { Storage, have_same_contents }
 
-fn fault(severity: Severity, subsystem: Subsystem, code: Int) -> Fault {
-  Fault { subsystem, code: u8(code), severity }
-}
-
-fn water(code: Int) -> Fault { fault(:minor, :water, code) }
 fn power(code: Int) -> Fault { fault(:minor, :power, code) }
-fn seen(count: u16, first: u32, last: u32) -> Occurrences { Occurrences { count, first, last } }
 
-fn single(fault: Fault, time: u32) -> Entry {
-  Entry { fault, phase: :idle, occurrences: seen(1, time, time) }
-}
-
-const drip = fault(:minor, :pump, 7)
+const drip = pump(7)
 const drips = Entry { fault: drip, phase: :extraction, occurrences: seen(2, 10, 20) }
 const watching_drip = Combination { fault: drip, phase: :extraction }
 
@@ -71,23 +60,16 @@ test "an entry that's no longer watched is evicted like any other" {
   expect tally.total(:pump)?.occurrences == seen(2, 10, 20)
 }
 
-// Pump fault n occurs once, at the time 100 + n.
-fn record_pumps(edit tally: Tally, severity: Severity, count: Int) {
-  for code in 0..count {
-    _ = tally.record(fault(severity, :pump, code), :idle, u32(100 + code))
-  }
-}
-
 test "a watched fault gets into a table that's full of its equals" {
   severity = each(Severity.serious, Severity.critical)
   chased = fault(severity, :boiler, 9)
   var tally = restart()
-  record_pumps(edit tally, severity, 32)
+  record_pumps(edit tally, severity)
   expect tally.record(chased, :idle, 200) == :folded
   tally.watch(chased, :idle)
   expect tally.get(chased, :idle) is none
 
-  expect tally.record(chased, :idle, 210) == :replaced(single(fault(severity, :pump, 0), 100))
+  expect tally.record(chased, :idle, 210) == :replaced(single(pump(0, severity), 100))
   expect tally.get(chased, :idle) == seen(1, 210, 210)
   expect tally.total(:boiler) == Total { occurrences: seen(1, 200, 200), worst: severity }
   expect tally.total(:pump) == Total { occurrences: seen(1, 100, 100), worst: severity }
@@ -101,7 +83,7 @@ test "a watched fault never evicts a more serious one" {
   )
   chased = fault(severity, :boiler, 9)
   var tally = restart()
-  record_pumps(edit tally, held, 32)
+  record_pumps(edit tally, held)
   tally.watch(chased, :idle)
   expect tally.record(chased, :idle, 200) == :folded
   expect tally.total(:boiler) == Total { occurrences: seen(1, 200, 200), worst: severity }
@@ -120,10 +102,10 @@ test "the only minor entry, if it's watched, gives way just to a more serious fa
 }
 
 test "a watched serious entry is the last that critical faults evict" {
-  quietest = fault(:serious, :pump, 0)
+  quietest = pump(0, :serious)
   var tally = restart()
   tally.watch(quietest, :idle)
-  record_pumps(edit tally, :serious, 32)
+  record_pumps(edit tally, :serious)
   for code in 0..31 {
     _ = tally.record(fault(:critical, :boiler, code), :idle, 200)
   }
@@ -175,7 +157,7 @@ test "a tally that's restored keeps a watch of its own" {
 test "a watched start-up entry gets into a full save, unless all of that is more serious" {
   (severity, chased) = (each(Severity.all), fault(:serious, :boiler, 9))
   var saved = restart(), tally = Tally.new()
-  record_pumps(edit saved, severity, 32)
+  record_pumps(edit saved, severity)
   saved.watch(chased, :idle)
   storage = storage_with(saved)
   _ = tally.record(chased, :idle, 200)
@@ -193,7 +175,7 @@ test "a save from before there was a watch still restores" {
   var storage = Storage {}, tally = Tally.new()
   storage.a.copy_from(codec.from_hex(older) else panic("it's hex"))
   expect tally.restore(storage.a, storage.b) == Restored { a: :good, b: :blank, used: :a }
-  expect tally.get(fault(:serious, :pump, 2), :extraction) == seen(2, 1200, 1950)
+  expect tally.get(stalled, :extraction) == seen(2, 1200, 1950)
   expect tally.watched() is none
   expect storage.save(tally) is none
 }

@@ -1,8 +1,5 @@
 import ./counters { once }
-import ./saves { area_size }
-
-const erased: AreaBytes = [255; area_size]
-const zeroed: AreaBytes = [0; area_size]
+import ./tests/storage { erased, zeroed }
 
 fn numbered(number: u32) -> AreaBytes { encode(Slots.new(), number, 1) }
 

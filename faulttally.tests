@@ -1,5 +1,5 @@
 import ./tests/samples { leak, overheated, pump, record_pumps }
-import ./tests/storage { after_two_saves }
+import ./tests/storage { after_two_saves, erased, restart }
 
 fn boiler(severity: Severity) -> Fault { Fault { subsystem: :boiler, code: 0, severity } }
 
@@ -217,8 +217,6 @@ test "a fault whose entry was cut off doesn't quietly start a second one" {
   expect tally.total(:steam) == Total { occurrences: once(1), worst: :critical }
 }
 
-const erased: AreaBytes = [255; area_size]
-
 fn first_save(take tally: Tally) -> AreaBytes {
   _ = tally.restore(erased, erased)
   tally.save(erased, erased)?.bytes else panic("there's something to write")
@@ -301,13 +299,11 @@ test "a watch that's damaged into no key counts as none, and doesn't spoil the s
 
 test "a second tally doesn't bury the first one's save, and the other refusals come first" {
   var (first, storage) = after_two_saves()
-  var second = Tally.new(), restarted = Tally.new()
-  _ = second.restore(storage.a, storage.b)
+  var second = restart(storage)
   _ = first.record(leak, :idle, 300)
   expect storage.save(first) == :a
   expect storage.save(second) fails OutOfTurn.behind
-  _ = restarted.restore(storage.a, storage.b)
-  expect restarted.get(leak, :idle) == once(300)
+  expect restart(storage).get(leak, :idle) == once(300)
 
   second.slots.links[3] = 0x80
   expect storage.save(second) fails Damage { flaw: :bad_link, slot: 3 }

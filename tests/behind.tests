@@ -1,26 +1,19 @@
 // A tally that's behind the newest good save isn't saved over it.
-import faulttally { OutOfTurn, Restored, Tally, Total, area_size }
+import faulttally { OutOfTurn, Restored, Tally, Total }
 import ./samples { fault, overheated, seen, water }
-import ./storage { Storage, after_two_saves }
-
-const erased = Storage { a: [255; area_size], b: [255; area_size] }
-
-fn restart(storage: Storage, expected: Restored) -> Tally {
-  var tally = Tally.new()
-  expect tally.restore(storage.a, storage.b) == expected
-  tally
-}
+import ./storage { Storage, after_two_saves, erased, restart }
 
 test "storage that wasn't ready at the restore keeps its history" {
   var storage = after_two_saves().1
-  missed = restart(erased, Restored { a: :blank, b: :blank, used: none })
+  blank = Storage { a: erased, b: erased }
+  missed = restart(blank, Restored { a: :blank, b: :blank, used: none })
   expect storage.save(missed) fails OutOfTurn.behind
 
   tally = restart(storage, Restored { a: :good, b: :good, used: :b })
   expect tally.get(overheated, :idle) == seen(3, 200, 220)
   expect storage.save(tally) is none
 
-  storage = erased
+  storage = copy blank
   expect storage.save(missed) == :a
 }
 

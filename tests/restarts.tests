@@ -1,18 +1,11 @@
 // Saving and restoring, as the firmware sees them.
 import faulttally { OutOfTurn, Phase, Restored, Tally, Total, area_size }
 import ./samples { fault, overheated, pump, record_pumps, seen, stalled, water }
-import ./storage { Storage, have_same_contents }
-
-fn restart(storage: Storage) -> (Tally, Restored) {
-  var tally = Tally.new()
-  restored = tally.restore(storage.a, storage.b)
-  (tally, restored)
-}
+import ./storage { Storage, have_same_contents, restart, storage_with }
 
 // A has a count of 2 and B has 3, and the tally has counted a fourth.
 fn before_third_save() -> (Tally, Storage) {
-  var storage = Storage {}, tally = Tally.new()
-  expect tally.restore(storage.a, storage.b) == Restored { a: :blank, b: :blank, used: none }
+  var storage = Storage {}, tally = restart(storage, Restored { a: :blank, b: :blank, used: none })
   expect tally.latest_time() is none
   for time in [1200, 1950] { _ = tally.record(stalled, :extraction, u32(time)) }
   expect storage.save(tally) == :a
@@ -20,8 +13,7 @@ fn before_third_save() -> (Tally, Storage) {
   _ = tally.record(stalled, :extraction, 2000)
   expect storage.save(tally) == :b
 
-  tally = Tally.new()
-  expect tally.restore(storage.a, storage.b) == Restored { a: :good, b: :good, used: :b }
+  tally = restart(storage, Restored { a: :good, b: :good, used: :b })
   expect tally.get(stalled, :extraction) == seen(3, 1200, 2000) and tally.latest_time() == 2000
   _ = tally.record(stalled, :extraction, 500)
   (tally, storage)
@@ -35,8 +27,8 @@ fn after_third_save() -> Storage {
 }
 
 test "a restart uses the save that was made last, whatever its times" {
-  (tally, restored) = restart(after_third_save())
-  expect restored.used == :a and tally.get(stalled, :extraction) == seen(4, 500, 2000)
+  tally = restart(after_third_save(), Restored { a: :good, b: :good, used: :a })
+  expect tally.get(stalled, :extraction) == seen(4, 500, 2000)
 }
 
 test "a power cut at any byte leaves the save before, and the next save spares that" {
@@ -60,8 +52,7 @@ test "a spoiled area is reported, and isn't used" {
   at = each(0, 1, 4, 8, 400, 500, 507, 511)
   var storage = after_third_save()
   storage.a[at] ^= 1
-  (older, restored) = restart(storage)
-  expect restored == Restored { a: :spoiled, b: :good, used: :b }
+  older = restart(storage, Restored { a: :spoiled, b: :good, used: :b })
   expect older.get(stalled, :extraction) == seen(3, 1200, 2000)
 
   storage.b[at] ^= 0x80
@@ -76,21 +67,14 @@ test "a spoiled area is reported, and isn't used" {
 test "an unfinished write doesn't mend the spoiled save that's under it" {
   var storage = after_third_save()
   storage.a[each(0..8)] ^= 0x10
-  var tally = restart(storage).0
+  var tally = restart(storage)
   _ = tally.record(water(1), :idle, 2100)
   storage.write(tally.save(storage.a, storage.b) else panic("there's something to write"), 8)
-  expect restart(storage).1 == Restored { a: :spoiled, b: :good, used: :b }
-}
-
-fn storage_with(take tally: Tally) -> Storage {
-  var storage = Storage {}
-  _ = tally.restore(storage.a, storage.b)
-  expect storage.save(tally) == :a
-  storage
+  _ = restart(storage, reporting: Restored { a: :spoiled, b: :good, used: :b })
 }
 
 test "start-up entries and totals are combined with the saved ones" {
-  var saved = Tally.new(), tally = Tally.new()
+  var saved = restart(), tally = Tally.new()
   for at in 0..65_534 {
     _ = saved.record(water(3), :idle, if at == 0 { 10 } else { 20 })
   }
@@ -105,7 +89,7 @@ test "start-up entries and totals are combined with the saved ones" {
   _ = tally.restore(storage.a, storage.b)
   expect storage.save(tally) == :b
 
-  for combined in [tally, restart(storage).0] {
+  for combined in [tally, restart(storage)] {
     expect combined.entries().size == 1 and combined.total(:water) is none
     expect combined.get(water(3), :idle) is some(flood)
       and flood == seen(65_535, 10, 31)
@@ -116,7 +100,7 @@ test "start-up entries and totals are combined with the saved ones" {
 }
 
 fn storage_with_pumps(count: Int) -> Storage {
-  var tally = Tally.new()
+  var tally = restart()
   record_pumps(edit tally, :serious, count)
   storage_with(tally)
 }
@@ -178,6 +162,6 @@ test "a tally is restored once, before it's saved" {
 
 test "a restore that finds no good save still counts" {
   storage = Storage {}
-  var tally = restart(storage).0
+  var tally = restart(storage)
   expect tally.restore(storage.a, storage.b) fails OutOfTurn.already_restored
 }

@@ -2,19 +2,13 @@
 import codec
 import faulttally { Combination, Entry, Fault, Phase, Restored, Severity, Tally, Total }
 import ./samples { fault, pump, record_pumps, seen, single, stalled, water }
-import ./storage { Storage, have_same_contents }
+import ./storage { Storage, have_same_entries_and_totals, restart, storage_with }
 
 fn power(code: Int) -> Fault { fault(:minor, :power, code) }
 
 const drip = pump(7)
 const drips = Entry { fault: drip, phase: :extraction, occurrences: seen(2, 10, 20) }
 const watching_drip = Combination { fault: drip, phase: :extraction }
-
-fn restart(storage: Storage = Storage {}) -> Tally {
-  var tally = Tally.new()
-  _ = tally.restore(storage.a, storage.b)
-  tally
-}
 
 test "one combination is watched at a time, and that changes no entry or total" {
   var tally = restart()
@@ -25,12 +19,12 @@ test "one combination is watched at a time, and that changes no entry or total" 
   for (chased, phase) in [(drip, Phase.extraction), (drip, Phase.idle), (water(39), Phase.idle)] {
     tally.watch(chased, phase)
     expect tally.watched() == Combination { fault: chased, phase }
-    expect have_same_contents(tally, before)
+    expect have_same_entries_and_totals(tally, before)
   }
 
   for _ in 0..2 {
     tally.stop_watching()
-    expect tally.watched() is none and have_same_contents(tally, before)
+    expect tally.watched() is none and have_same_entries_and_totals(tally, before)
   }
 }
 
@@ -120,12 +114,6 @@ test "a repair leaves the watch on" {
   expect tally.total(:pump)?.occurrences == seen(2, 10, 20) and tally.watched() == watching_drip
   expect tally.record(drip, :extraction, 300) == :added
   expect tally.get(drip, :extraction) == seen(1, 300, 300)
-}
-
-fn storage_with(tally: Tally) -> Storage {
-  var storage = Storage {}
-  expect storage.save(tally) == :a
-  storage
 }
 
 test "the watch is saved, and applies as the start-up entries arrive" {

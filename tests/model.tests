@@ -4,7 +4,7 @@ import faulttally {
   Total,
 }
 import random
-import ./storage { Storage }
+import ./storage { Storage, restart }
 
 // Occurrences that all came at one time. Nothing limits the count.
 data Burst { time: u32, count: Int }
@@ -100,56 +100,85 @@ fn Model.total(self, subsystem: Subsystem) -> Total? {
 // rest.
 type Variety = Int where 1 <= it <= 200
 
-fn draw_combinations(edit rng: random.Rng, variety: Variety) -> List<(Fault, Phase)> {
+fn draw_combinations(edit rng: random.Rng, variety: Variety) -> List<Combination> {
   List.filled_by(variety, _ => {
     subsystem = Subsystem.all[rng.below(8)]
     fault = Fault { subsystem, code: u8(rng.below(256)), severity: Severity.all[rng.below(3)] }
-    (fault, Phase.all[rng.below(8)])
+    Combination { fault, phase: Phase.all[rng.below(8)] }
   })
-}
-
-// Watches a combination in both, or now and then stops watching.
-fn change_watch(edit rng: random.Rng, edit tally: Tally, edit model: Model, next: Combination) {
-  if rng.below(4) == 0 {
-    tally.stop_watching()
-    model.watched = none
-  } else {
-    tally.watch(next.fault, next.phase)
-    model.watched = next
-  }
 }
 
 // One call in this many changes the watch, unless it's 0.
 const watch_periods = [0, 5, 60]
 
-test "the tally agrees with plain lists" (seed: u32, variety: Variety, is_clock_coarse: Bool) {
-  watch_period = each(watch_periods)
-  var rng = random.new(seed), tally = Tally.new(), model = Model {}, recorded = [0; 8]
+// A tally and its model, which meet the same faults.
+data Machine {
+  rng: random.Rng,
+  combinations: List<Combination>,
+  time_limit: Int,
+  watch_period: Int,
+  tally: Tally = Tally.new(),
+  model: Model = Model {},
+  recorded: [Int; 8] = [0; 8],  // How many occurrences each subsystem has had.
+}
+
+// The times are in no order, and a coarse clock makes many of them tie.
+fn Machine.new(seed: u32, variety: Variety, is_clock_coarse: Bool, watch_period: Int) -> Machine {
+  var rng = random.new(seed)
   combinations = draw_combinations(edit rng, variety)
+  Machine { rng, combinations, time_limit: if is_clock_coarse { 3 } else { 1 << 32 }, watch_period }
+}
 
+fn Machine.draw(edit self) -> Combination { @combinations[@rng.below(@combinations.size)] }
+
+fn Machine.is_watch_due(edit self) -> Bool { @watch_period > 0 and @rng.below(@watch_period) == 0 }
+
+// Watches a combination, or now and then stops watching.
+fn Machine.change_watch(edit self, next: Combination) {
+  if @rng.below(4) == 0 {
+    @tally.stop_watching()
+    @model.watched = none
+  } else {
+    @tally.watch(next.fault, next.phase)
+    @model.watched = next
+  }
+}
+
+fn Machine.record_or_remove(edit self, next: Combination) {
+  (fault, phase) = (next.fault, next.phase)
+  if @rng.below(10) == 0 {
+    expect @tally.remove(fault, phase) == @model.remove(fault, phase)
+  } else {
+    burst = Burst { time: u32(@rng.below(@time_limit)), count: 1 }
+    expect @tally.record(fault, phase, burst.time) == @model.record(fault, phase, burst)
+    @recorded[Int(fault.subsystem)] += 1
+  }
+}
+
+// Makes no calls, a few, or enough to overflow the table.
+fn Machine.run(edit self) {
+  for _ in 0..[0, 1, 10, 80][@rng.below(4)] {
+    next = @draw()
+    if @is_watch_due() { @change_watch(next) } else { @record_or_remove(next) }
+  }
+}
+
+test "the tally agrees with plain lists" (seed: u32, variety: Variety, is_clock_coarse: Bool) {
+  var machine = Machine.new(seed, variety, is_clock_coarse, each(watch_periods))
   for _ in 0..400 {
-    (fault, phase) = combinations[rng.below(variety)]
-    if watch_period > 0 and rng.below(watch_period) == 0 {
-      change_watch(edit rng, edit tally, edit model, Combination { fault, phase })
-    }
+    // A combination that has just been watched comes up at once, so it often needs an entry.
+    next = machine.draw()
+    if machine.is_watch_due() { machine.change_watch(next) }
+    machine.record_or_remove(next)
 
-    if rng.below(10) == 0 {
-      expect tally.remove(fault, phase) == model.remove(fault, phase)
-    } else {
-      // The times are in no order, and a coarse clock makes many of them tie.
-      time = u32(rng.below(if is_clock_coarse { 3 } else { 1 << 32 }))
-      expect tally.record(fault, phase, time)
-        == model.record(fault, phase, Burst { time, count: 1 })
-      recorded[Int(fault.subsystem)] += 1
-    }
-
-    expect tally.check() succeeds
-    expect tally.watched() == model.watched
-    for kept in model.kept {
-      expect tally.get(kept.fault, kept.phase) == summary(kept.bursts)
+    expect machine.tally.check() succeeds
+    expect machine.tally.watched() == machine.model.watched
+    for kept in machine.model.kept {
+      expect machine.tally.get(kept.fault, kept.phase) == summary(kept.bursts)
     }
   }
 
+  (tally, model) = (machine.tally, machine.model)
   entries = tally.entries()
   expect entries.size == model.kept.size and model.kept.all(kept => entries.has(kept.entry()))
   for subsystem in Subsystem.all {
@@ -158,7 +187,8 @@ test "the tally agrees with plain lists" (seed: u32, variety: Variety, is_clock_
     // Every occurrence is counted once, whatever the model says.
     own = entries.filter(entry => entry.fault.subsystem == subsystem)
     in_total = tally.total(subsystem)?.occurrences.count else 0
-    expect own.sum(entry => Int(entry.occurrences.count)) + in_total == recorded[Int(subsystem)]
+    expect own.sum(entry => Int(entry.occurrences.count)) + in_total
+      == machine.recorded[Int(subsystem)]
   }
 }
 
@@ -238,40 +268,13 @@ fn Model.describes(self, tally: Tally) -> Bool {
     and tally.watched() == @watched
 }
 
-// A tally and its model, which meet the same faults.
-data Machine {
-  rng: random.Rng,
-  combinations: List<(Fault, Phase)>,
-  time_limit: Int,
-  watch_period: Int,
-  tally: Tally = Tally.new(),
-  model: Model = Model {},
-}
-
-// Makes no calls, a few, or enough to overflow the table.
-fn Machine.run(edit self) {
-  for _ in 0..[0, 1, 10, 80][@rng.below(4)] {
-    (fault, phase) = @combinations[@rng.below(@combinations.size)]
-    if @watch_period > 0 and @rng.below(@watch_period) == 0 {
-      change_watch(edit @rng, edit @tally, edit @model, Combination { fault, phase })
-    } else if @rng.below(10) == 0 {
-      expect @tally.remove(fault, phase) == @model.remove(fault, phase)
-    } else {
-      burst = Burst { time: u32(@rng.below(@time_limit)), count: 1 }
-      expect @tally.record(fault, phase, burst.time) == @model.record(fault, phase, burst)
-    }
-  }
-}
-
 test "the tally agrees with plain lists through restarts and power cuts" (
   seed: u32,
   variety: Variety,
   is_clock_coarse: Bool,
 ) {
-  var rng = random.new(seed), storage = Storage {}, saved: Model? = none
-  combinations = draw_combinations(edit rng, variety)
-  time_limit = if is_clock_coarse { 3 } else { 1 << 32 }
-  var machine = Machine { rng, combinations, time_limit, watch_period: each(watch_periods) }
+  var machine = Machine.new(seed, variety, is_clock_coarse, each(watch_periods))
+  var storage = Storage {}, saved: Model? = none
   for _ in 0..12 {
     machine.tally = Tally.new()
     machine.model = Model {}
@@ -317,7 +320,7 @@ test "of two tallies that share the areas, just one that's behind is refused" (
     Machine { rng: random.new(rng.below(1 << 32)), combinations, time_limit: 100, watch_period: 60 }
   })
 
-  for edit machine in machines { _ = machine.tally.restore(storage.a, storage.b) }
+  for edit machine in machines { machine.tally = restart(storage) }
   for _ in 0..20 {
     edit machine = machines[rng.below(2)]
     machine.run()
@@ -326,9 +329,8 @@ test "of two tallies that share the areas, just one that's behind is refused" (
 
       // Now and then it starts again, as README.md says to.
       if rng.below(2) == 0 { continue }
-      machine.tally = Tally.new()
+      machine.tally = restart(storage)
       machine.model = saved
-      _ = machine.tally.restore(storage.a, storage.b)
     } else {
       expect storage.save(machine.tally) succeeds
       saved = machine.model

@@ -219,7 +219,7 @@ Two limits apply throughout:
 - **A counter at its maximum stays there, and is flagged.** If a flagged entry is evicted or removed, its total is flagged. Only a count of 65,535 is flagged.
 
 **For saving and restoring such a tally,** whatever bytes the areas hold:
-- **If power fails at any byte of a save, a restart gives that save or the one before, exactly.** After all 512 bytes, a new tally that's restored has the saved entries, totals and watch. After fewer, it has what it would have had before the write began. The area may first be erased to 0 or to 255. A cut partway through the erase, or one that leaves a byte half written, is neither proved nor tested.
+- **If power fails at any byte of a save, a restart gives that save or the one before, exactly.** After all 512 bytes, a new tally that's restored has the saved entries, totals and watch. After fewer, it has what it would have had before the write began. The area may first be erased to 0 or to 255. A cut partway through the erase is only tested, and one that leaves a byte half written is neither proved nor tested.
 - Unless it's refused, `save` has nothing to write if the newest good save has the same entries, totals and watch, and otherwise it always has something.
 - **A new tally that's restored watches just what the newest good save was watching.** So does any other that has no watch. One that has a watch keeps it.
 - **Restoring counts every saved and start-up occurrence once.** Each subsystem's sum is the saved one plus the start-up one, and no total's count goes down. An entry that stays has its saved and start-up counts and times combined. If one is left out, its total has at least its count. If anything was recorded before the restore, the totals' times and worst severities are only tested.

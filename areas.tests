@@ -1,5 +1,6 @@
 import ./counters { once }
-import ./tests/storage { erased, zeroed }
+import ./faulttally { Restored }
+import ./tests/storage { Storage, erased, restart, zeroed }
 
 fn numbered(number: u32) -> AreaBytes { encode(Slots.new(), number, 1) }
 
@@ -34,6 +35,12 @@ test newest {
   numbered(6), numbered(70_000)      => :b
   numbered(0xffff_ffff), numbered(0) => :b
   numbered(0), numbered(0xffff_ffff) => :a
+}
+
+test "a restore uses B only if its number is ahead by less than half the circle" {
+  (number, used) = each((2_147_483_652, Area.b), (2_147_483_653, Area.a))
+  storage = Storage { a: numbered(5), b: numbered(u32(number)) }
+  _ = restart(storage, reporting: Restored { a: :good, b: :good, used })
 }
 
 test "a save goes beside the newest, and takes over from it, however many there have been" {

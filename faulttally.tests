@@ -1,4 +1,4 @@
-import ./tests/samples { leak, overheated, pump, record_pumps }
+import ./tests/samples { leak, overheated, pump, record_pumps, seen, single, water }
 import ./tests/storage { after_two_saves, erased, restart }
 
 fn boiler(severity: Severity) -> Fault { Fault { subsystem: :boiler, code: 0, severity } }
@@ -18,6 +18,20 @@ test "each combination of fault and phase has an entry of its own" {
   expect tally.get(stall, :extraction) == Occurrences { count: 2, first: 10, last: 30 }
   expect tally.get(stall, :rinsing) == once(20)
   expect tally.get(stall, :idle) is none and tally.total(:pump) is none
+}
+
+test "one code at two severities has two entries" {
+  var tally = Tally.new()
+  for at, severity in [Severity.minor, :serious, :minor] {
+    _ = tally.record(pump(2, severity), :idle, u32(10 + 10 * at))
+  }
+
+  expect tally.get(pump(2), :idle) == seen(2, 10, 30)
+  expect tally.get(pump(2, :serious), :idle) == once(20)
+
+  _ = tally.remove(pump(2), :idle)
+  expect tally.entries() == [single(pump(2, :serious), 20)]
+  expect tally.total(:pump) == Total { occurrences: seen(2, 10, 30), worst: :minor }
 }
 
 fn evicts(newcomer: Severity, held: Severity) -> Bool {
@@ -54,6 +68,25 @@ test "the newest minor entry goes before the oldest serious one" {
   _ = tally.record(boiler(:minor), :idle, 0xffff_ffff)
   expect tally.record(boiler(:critical), :idle, 1) is :replaced(entry)
     and entry.fault == boiler(:minor)
+}
+
+test "entries that tie are evicted by lowest subsystem, then code, then phase" {
+  var tally = Tally.new()
+  for code in 0..=28 { _ = tally.record(water(code), :idle, 100) }
+  _ = tally.record(pump(9), :rinsing, 100)
+  _ = tally.record(pump(9), :idle, 100)
+  _ = tally.record(pump(3), :descaling, 100)
+
+  in_order: List<(Fault, Phase)> = [
+    (pump(3), :descaling),
+    (pump(9), :idle),
+    (pump(9), :rinsing),
+    (water(0), :idle),
+  ]
+  for at, (fault, phase) in in_order {
+    expect tally.record(samples.fault(:minor, :steam, at + 1), :idle, 200)
+      == :replaced(Entry { fault, phase, occurrences: once(100) })
+  }
 }
 
 test "a fault that can't get an entry shows in its subsystem's total" {

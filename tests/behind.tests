@@ -1,7 +1,7 @@
 // A tally that's behind the newest good save isn't saved over it.
 import faulttally { OutOfTurn, Restored, Tally, Total }
-import ./samples { fault, overheated, seen, water }
-import ./storage { Storage, after_two_saves, erased, restart }
+import ./samples { fault, overheated, pump, seen, water }
+import ./storage { Storage, after_two_saves, erased, restart, storage_with }
 
 test "storage that wasn't ready at the restore keeps its history" {
   var storage = after_two_saves().1
@@ -39,6 +39,32 @@ test "a tally that has caught up is saved, even if that was with another fault" 
   }
 
   expect storage.save(tally) == :a
+}
+
+test "behind goes by subsystem, and not by time" {
+  var saved = restart(), tally = restart()
+  _ = saved.record(pump(2, :serious), :idle, 500)
+  _ = saved.remove(pump(2, :serious), :idle)
+  var storage = storage_with(saved)
+
+  for _ in 0..100 { _ = tally.record(fault(:serious, :water, 1), :idle, 10) }
+  expect storage.save(tally) fails OutOfTurn.behind
+  _ = tally.record(pump(1), :idle, 20)
+  expect storage.save(tally) fails OutOfTurn.behind
+  _ = tally.record(pump(7, :serious), :idle, 30)
+  expect storage.save(tally) == :b
+}
+
+test "a tally catches up at the maximum, however far past it the save's counts add up" {
+  var saved = restart(), tally = restart()
+  for _ in 0..65_535 { _ = saved.record(water(3), :idle, 10) }
+  for _ in 0..10 { _ = saved.record(water(4), :idle, 10) }
+  var storage = storage_with(saved)
+
+  for _ in 0..65_534 { _ = tally.record(water(5), :idle, 20) }
+  expect storage.save(tally) fails OutOfTurn.behind
+  _ = tally.record(water(5), :idle, 20)
+  expect storage.save(tally) == :b
 }
 
 test "a tally isn't behind a save that's spoiled for good" {

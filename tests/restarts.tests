@@ -1,6 +1,6 @@
 // Saving and restoring, as the firmware sees them.
-import faulttally { OutOfTurn, Phase, Restored, Tally, Total, area_size }
-import ./samples { fault, overheated, pump, record_pumps, seen, stalled, water }
+import faulttally { AreaState, OutOfTurn, Phase, Restored, Severity, Tally, Total, area_size }
+import ./samples { fault, overheated, pump, record_pumps, seen, single, stalled, water }
 import ./storage { Storage, have_same_contents, restart, storage_with }
 
 // A has a count of 2 and B has 3, and the tally has counted a fourth.
@@ -45,6 +45,23 @@ test "a power cut at any byte leaves the save before, and the next save spares t
 
     _ = tally.record(water(1), :idle, 2100)
     expect storage.save(tally) == if is_finished { :b } else { :a }
+  }
+}
+
+test "a power cut at any byte of an erase leaves the newest save" {
+  erased_to = u8(each(0, 255))
+  var before = Storage {}, running = restart(before)
+  _ = running.record(pump(2), :idle, 10)
+  expect before.save(running) == :a
+  _ = running.record(pump(2), :idle, 20)
+  expect before.save(running) == :b
+
+  for size in 0..=area_size {
+    var storage = copy before
+    storage.a[..size].fill(erased_to)
+    a: AreaState = if size == 0 { :good } else if size == area_size { :blank } else { :spoiled }
+    tally = restart(storage, Restored { a, b: :good, used: :b })
+    expect tally.get(pump(2), :idle) == seen(2, 10, 20)
   }
 }
 
@@ -99,14 +116,14 @@ test "start-up entries and totals are combined with the saved ones" {
   }
 }
 
-fn storage_with_pumps(count: Int) -> Storage {
+fn storage_with_pumps(severity: Severity, count: Int) -> Storage {
   var tally = restart()
-  record_pumps(edit tally, :serious, count)
+  record_pumps(edit tally, severity, count)
   storage_with(tally)
 }
 
 test "a full save evicts and folds only after its entries are combined" {
-  storage = storage_with_pumps(32)
+  storage = storage_with_pumps(:serious, 32)
   var tally = Tally.new()
   for at, found in [water(1), water(1), overheated, pump(0, :serious)] {
     _ = tally.record(found, :idle, u32(200 + at))
@@ -124,8 +141,25 @@ test "a full save evicts and folds only after its entries are combined" {
   expect tally.total(:water) == Total { occurrences: seen(2, 200, 201), worst: :minor }
 }
 
+test "an entry that was combined, or has just arrived, can still be evicted by a later arrival" {
+  storage = storage_with_pumps(:minor, 32)
+  var tally = Tally.new()
+  _ = tally.record(pump(0), :idle, 50)
+  _ = tally.record(water(2), :idle, 60)
+  _ = tally.record(water(1), :idle, 200)
+  _ = tally.restore(storage.a, storage.b)
+
+  expect tally.entries().size == 32 and tally.entries().has(single(water(1), 200))
+  for code in 1..32 {
+    expect tally.entries().has(single(pump(code), u32(100 + code)))
+  }
+
+  expect tally.total(:pump) == Total { occurrences: seen(2, 50, 100), worst: :minor }
+  expect tally.total(:water) == Total { occurrences: seen(1, 60, 60), worst: :minor }
+}
+
 test "the last place goes to the start-up entry with the earliest first time" {
-  (storage, steam) = (storage_with_pumps(31), fault(:serious, :steam, 9))
+  (storage, steam) = (storage_with_pumps(:serious, 31), fault(:serious, :steam, 9))
   var tally = Tally.new()
   for at, found in [steam, fault(:serious, :boiler, 4), steam] {
     _ = tally.record(found, :idle, u32(200 + 5 * at))
@@ -142,7 +176,7 @@ test "start-up entries with one first time arrive by subsystem, then code, then 
     ((fault(:serious, :steam, 1), Phase.rinsing), (fault(:serious, :steam, 9), Phase.idle)),
     ((fault(:serious, :steam, 1), Phase.idle), (fault(:serious, :steam, 1), Phase.rinsing)),
   )
-  storage = storage_with_pumps(31)
+  storage = storage_with_pumps(:serious, 31)
   var tally = Tally.new()
   for (found, phase) in [loser, winner] { _ = tally.record(found, phase, 200) }
   _ = tally.restore(storage.a, storage.b)

@@ -131,6 +131,24 @@ test "the watch is saved, and applies as the start-up entries arrive" {
   expect restart(storage).watched() is none
 }
 
+test "a saved watch comes too late for start-up occurrences that were already folded" {
+  var saved = restart(), tally = Tally.new()
+  saved.watch(water(3), :idle)
+  _ = saved.record(water(3), :idle, 1)
+  storage = storage_with(saved)
+
+  for _ in 0..5 { _ = tally.record(water(3), :idle, 10) }
+  for code in 0..32 {
+    _ = tally.record(fault(:minor, :grinder, code), :idle, u32(20 + code))
+  }
+
+  _ = tally.restore(storage.a, storage.b)
+  expect tally.watched() == Combination { fault: water(3), phase: :idle }
+  expect tally.get(water(3), :idle) == seen(1, 1, 1)
+  expect tally.total(:water) == Total { occurrences: seen(5, 10, 10), worst: :minor }
+  expect tally.total(:grinder) == Total { occurrences: seen(1, 20, 20), worst: :minor }
+}
+
 test "a tally that's restored keeps a watch of its own" {
   storage = storage_with(after_a_flood())
   var tally = Tally.new()

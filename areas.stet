@@ -1,7 +1,7 @@
 // The firmware's two lasting areas: which has the newest save, and where the next one goes.
 
 import ./saves { AreaBytes, decode, encode, is_ahead_of, is_whole, last_at, matches, number_of }
-import ./slots { Slots }
+import ./contents { Contents }
 
 pub type Area = a | b
 
@@ -37,10 +37,10 @@ pub fn newest(a: AreaBytes, b: AreaBytes) -> Area? {
 // Saves' numbers wrap around, so the later is the one that's ahead by less than half the circle.
 fn is_later(number: u32, other: u32) -> Bool { 0 < number -% other < 0x8000_0000 }
 
-// Returns none if the newest good save already has the table's entries, totals and watch.
-pub fn next_save(slots: Slots, a: AreaBytes, b: AreaBytes) -> Save? fails OutOfTurn {
-  claim if slots.is_sound() {
-    if newest_save(a, b) is some(kept) and slots.is_behind(decode(kept)) {
+// Returns none if the newest good save already has these entries, totals and watch.
+pub fn next_save(contents: Contents, a: AreaBytes, b: AreaBytes) -> Save? fails OutOfTurn {
+  claim if contents.is_sound() {
+    if newest_save(a, b) is some(kept) and contents.is_behind(decode(kept)) {
       fails OutOfTurn.behind
     } else {
       succeeds
@@ -48,25 +48,28 @@ pub fn next_save(slots: Slots, a: AreaBytes, b: AreaBytes) -> Save? fails OutOfT
   }
 
   claim if succeeds {
-    (result is none) == (newest_save(a, b) is some(kept) and matches(kept, slots))
+    (result is none) == (newest_save(a, b) is some(kept) and matches(kept, contents))
   }
 
-  claim if slots.is_sound() and succeeds and result is some(save) {
-    save.follows(a, b) and matches(save.bytes, slots) and not slots.is_behind(decode(save.bytes))
+  claim if contents.is_sound() and succeeds and result is some(save) {
+    save.follows(a, b)
+      and matches(save.bytes, contents)
+      and not contents.is_behind(decode(save.bytes))
   }
 
-  if newest(a, b) == :a { save_to(:b, b, a, slots) } else { save_to(:a, a, b, slots) }
+  if newest(a, b) == :a { save_to(:b, b, a, contents) } else { save_to(:a, a, b, contents) }
 }
 
 // `target` is what's in that area now, and `kept` is what's in the other.
-fn save_to(area: Area, target: AreaBytes, kept: AreaBytes, slots: Slots) -> Save? fails OutOfTurn {
+fn save_to(area: Area, target: AreaBytes, kept: AreaBytes, contents: Contents) -> Save?
+    fails OutOfTurn {
   if is_whole(kept) {
-    if is_ahead_of(kept, slots) { fail :behind }
-    if matches(kept, slots) { return none }
+    if is_ahead_of(kept, contents) { fail :behind }
+    if matches(kept, contents) { return none }
   }
 
   // It counts on even from a spoiled area, which may only have been misread this once.
-  Save { area, bytes: encode(slots, number_of(kept) +% 1, stamp_over(target)) }
+  Save { area, bytes: encode(contents, number_of(kept) +% 1, stamp_over(target)) }
 }
 
 // A save begins and ends with its stamp. This one is neither the area's last byte nor an erased

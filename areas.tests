@@ -2,18 +2,18 @@ import ./counters { once }
 import ./faulttally { Restored }
 import ./tests/storage { Storage, erased, restart, zeroed }
 
-fn numbered(number: u32) -> AreaBytes { encode(Slots.new(), number, 1) }
+fn numbered(number: u32) -> AreaBytes { encode(Contents.new(), number, 1) }
 
 fn with_byte(take bytes: AreaBytes, at: Size, byte: u8) -> AreaBytes {
   bytes[at] = byte
   bytes
 }
 
-// The save of a table that has changed since either area was written.
+// The save of a tally that has changed since either area was written.
 fn save_over(a: AreaBytes, b: AreaBytes) -> Save {
-  var slots = Slots.new()
-  slots.insert(0x4000, once(5), 0)
-  next_save(slots, a, b) else panic("there's something to write")
+  var contents = Contents.new()
+  contents.insert(0x4000, once(5), 0)
+  next_save(contents, a, b) else panic("there's something to write")
 }
 
 test state_of {
@@ -53,11 +53,12 @@ test "a save goes beside the newest, and takes over from it, however many there 
 }
 
 test "there's nothing to write only if it's the newest save that matches" {
-  empty = Slots.new()
+  empty = Contents.new()
   expect next_save(empty, zeroed, zeroed)?.area == :a
   expect next_save(empty, numbered(1), zeroed) is none
   expect next_save(empty, erased, numbered(1)) is none
-  expect next_save(empty, numbered(1), encode(Slots { ..empty, watch: 0x4000 }, 2, 1))?.area == :a
+  expect next_save(empty, numbered(1), encode(Contents { ..empty, watch: 0x4000 }, 2, 1))?.area
+    == :a
   expect next_save(empty, numbered(1), save_over(numbered(1), zeroed).bytes) fails :behind
 }
 

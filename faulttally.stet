@@ -19,11 +19,11 @@ import ./areas { newest, newest_save, next_save, state_of }
 import ./counters { is_sum, once, together }
 import ./fault as faults { level_of, pack, unpack }
 import ./saves { decode, has_watch_of, is_save_of, is_whole }
-import ./slots { Place, Slots }
+import ./contents { Contents, Place, no_watch, vacant }
 import ./totals { has_absorbed }
 
 // How many entries a tally holds.
-pub const capacity = slots.capacity
+pub const capacity = contents.capacity
 
 // How many bytes each of the two lasting areas has.
 pub const area_size = saves.area_size
@@ -31,15 +31,15 @@ pub const area_size = saves.area_size
 pub type Area = areas.Area
 pub type AreaBytes = saves.AreaBytes
 pub type AreaState = areas.AreaState
-pub type Damage = slots.Damage
+pub type Damage = contents.Damage
 pub type Fault = faults.Fault
-pub type Flaw = slots.Flaw
+pub type Flaw = contents.Flaw
 pub type Occurrences = counters.Occurrences
 pub type OutOfTurn = areas.OutOfTurn
 pub type Phase = faults.Phase
 pub type Save = areas.Save
 pub type Severity = faults.Severity
-pub type Slot = slots.Slot
+pub type Slot = contents.Slot
 pub type Subsystem = faults.Subsystem
 pub type Total = totals.Total
 
@@ -58,7 +58,7 @@ pub type Outcome =
 pub data Restored { a: AreaState, b: AreaState, used: Area? }
 
 // It takes 512 bytes, and holds no pointers.
-pub type Tally { slots: Slots }
+pub type Tally { contents: Contents }
   // A tally that passes its check goes on passing it.
   claim every pub method {
     if (old self).check() succeeds { @check() succeeds }
@@ -66,7 +66,7 @@ pub type Tally { slots: Slots }
   // One that doesn't keeps its keys and links, so no call makes the damage worse.
   claim every pub method {
     (old self).check() succeeds
-      or (@slots.keys == old @slots.keys and @slots.links == old @slots.links)
+      or (@contents.keys == old @contents.keys and @contents.links == old @contents.links)
   }
   // No call damages a tally, so the claims about an intact one cover any sequence of calls.
   claim every pub method {
@@ -79,10 +79,12 @@ pub type Tally { slots: Slots }
   }
   // Nothing that it records, evicts or removes puts it behind what it was.
   claim every pub method except [restore] {
-    if (old self).is_intact() { not @slots.is_behind((old self).slots) }
+    if (old self).is_intact() { not @contents.is_behind((old self).contents) }
   }
   // Only a restore opens the way to saving, and nothing allows a second one.
-  claim every pub method except [restore] { @slots.is_restored() == (old self).slots.is_restored() }
+  claim every pub method except [restore] {
+    @contents.is_restored() == (old self).contents.is_restored()
+  }
   // The watch stays on, whatever becomes of its entry.
   claim every pub method except [watch, stop_watching, restore] {
     @watched() == (old self).watched()
@@ -90,14 +92,14 @@ pub type Tally { slots: Slots }
 
 export fn Tally.new() -> Tally {
   claim result.is_intact()
-  claim not result.slots.is_restored()
+  claim not result.contents.is_restored()
   claim result.watched() is none
   claim every subsystem: Subsystem { result.total(subsystem) is none }
   claim every fault: Fault {
     every phase: Phase { result.get(fault, phase) is none }
   }
 
-  Tally { slots: Slots.new() }
+  Tally { contents: Contents.new() }
 }
 
 // Counts one occurrence. The time can be in any unit, from a clock that doesn't start over. A call
@@ -171,27 +173,27 @@ export fn Tally.record(edit self, fault: Fault, phase: Phase, time: u32) -> Outc
 
   // A call that fails leaves every entry and link as it was.
   claim if fails {
-    identical(@slots, Slots { ..old @slots, totals: @slots.totals })
+    identical(@contents, Contents { ..old @contents, totals: @contents.totals })
   }
 
   // A serious entry stays, with its counts, unless the new fault is more serious still, or is as
   // serious and watched.
-  claim every slot, held in old @slots.keys {
+  claim every slot, held in old @contents.keys {
     if held != pack(fault, phase)
         and unpack(held) is some((other, _))
         and other.severity != :minor
         and Int(other.severity) >= Int(fault.severity) + Int(is_watched) {
-      @slots.has_entry(held, (old self).slots.counters.get(slot))
+      @contents.has_entry(held, (old self).contents.counters.get(slot))
     }
   }
 
   // So does the watched entry, unless the new fault is more serious.
-  claim every slot, held in old @slots.keys {
+  claim every slot, held in old @contents.keys {
     if held != pack(fault, phase)
         and unpack(held) is some((other, other_phase))
         and (old self).is_watching(other, other_phase)
         and Int(other.severity) >= Int(fault.severity) {
-      @slots.has_entry(held, (old self).slots.counters.get(slot))
+      @contents.has_entry(held, (old self).contents.counters.get(slot))
     }
   }
 
@@ -205,7 +207,7 @@ export fn Tally.record(edit self, fault: Fault, phase: Phase, time: u32) -> Outc
       and succeeds
       and result is :replaced(evicted)
       and (old self).is_watching(evicted.fault, evicted.phase) {
-    every held in old @slots.keys {
+    every held in old @contents.keys {
       held == pack(evicted.fault, evicted.phase)
         or (unpack(held) is some((other, _)) and Int(other.severity) > Int(evicted.fault.severity))
     }
@@ -213,14 +215,14 @@ export fn Tally.record(edit self, fault: Fault, phase: Phase, time: u32) -> Outc
 
   // The watched fault goes without an entry only if the table is full of more serious ones.
   claim if is_watched and succeeds and result is :folded {
-    every held in old @slots.keys {
+    every held in old @contents.keys {
       unpack(held) is some((other, _)) and Int(other.severity) > Int(fault.severity)
     }
   }
 
   // An entry is evicted only if no slot is vacant, and no entry is less serious.
   claim if succeeds and result is :replaced(evicted) {
-    every held in old @slots.keys {
+    every held in old @contents.keys {
       unpack(held) is some((other, _)) and Int(other.severity) >= Int(evicted.fault.severity)
     }
   }
@@ -240,7 +242,7 @@ export fn Tally.record(edit self, fault: Fault, phase: Phase, time: u32) -> Outc
   // A fault goes without an entry only if no slot is vacant, and no entry is less serious, or is
   // minor and not watched.
   claim if succeeds and result is :folded {
-    every held in old @slots.keys {
+    every held in old @contents.keys {
       unpack(held) is some((other, other_phase))
         and (other.severity != :minor or (old self).is_watching(other, other_phase))
         and Int(other.severity) >= Int(fault.severity)
@@ -291,10 +293,10 @@ export fn Tally.remove(edit self, fault: Fault, phase: Phase) -> Occurrences? fa
   claim if fails { identical(self, old self) }
 
   // Every other entry stays, with its counts.
-  claim every slot, held in old @slots.keys {
-    (old self).slots.is_vacant(slot)
+  claim every slot, held in old @contents.keys {
+    (old self).contents.is_vacant(slot)
       or held == pack(fault, phase)
-      or @slots.has_entry(held, (old self).slots.counters.get(slot))
+      or @contents.has_entry(held, (old self).contents.counters.get(slot))
   }
 
   // No occurrence is lost.
@@ -305,17 +307,18 @@ export fn Tally.remove(edit self, fault: Fault, phase: Phase) -> Occurrences? fa
   claim @totals_only_grew(old self)
   claim never allocates
 
-  place = try @slots.find(pack(fault, phase))
-  occurrences = @slots.counters.get(place.slot)
+  place = try @contents.find(pack(fault, phase))
+  occurrences = @contents.counters.get(place.slot)
   _ = @fold(fault, place)
   prove every subsystem: Subsystem {
-    (old self).slots.share_of(place.slot, subsystem)
+    (old self).contents.share_of(place.slot, subsystem)
       == if subsystem == fault.subsystem { Int(occurrences.count) } else { 0 }
   }
 
-  prove not @slots.is_behind(old @slots) by {
-    prove occurrences.count == 0 or @slots.totals.reaches(fault.subsystem, Int(fault.severity) + 1)
-    keeps_severities(old @slots, @slots, fault, phase)
+  prove not @contents.is_behind(old @contents) by {
+    prove occurrences.count == 0
+      or @contents.totals.reaches(fault.subsystem, Int(fault.severity) + 1)
+    keeps_severities(old @contents, @contents, fault, phase)
     keeps_up(self, old self)
   }
 
@@ -328,37 +331,37 @@ export fn Tally.remove(edit self, fault: Fault, phase: Phase) -> Occurrences? fa
 // one unless every entry is more serious, and only a more serious fault can evict that.
 export fn Tally.watch(edit self, fault: Fault, phase: Phase) {
   claim @watched() == Combination { fault, phase }
-  claim identical(@slots, Slots { ..old @slots, watch: @slots.watch })
+  claim identical(@contents, Contents { ..old @contents, watch: @contents.watch })
   claim never allocates
 
-  @slots.watch = pack(fault, phase)
+  @contents.watch = pack(fault, phase)
 }
 
 export fn Tally.stop_watching(edit self) {
   claim @watched() is none
-  claim identical(@slots, Slots { ..old @slots, watch: @slots.watch })
+  claim identical(@contents, Contents { ..old @contents, watch: @contents.watch })
   claim never allocates
 
-  @slots.watch = slots.vacant
+  @contents.watch = no_watch
 }
 
 // The combination that's watched, if there is one.
 export fn Tally.watched(self) -> Combination? {
-  (fault, phase) = try unpack(@slots.watch)
+  (fault, phase) = try unpack(@contents.watch)
   Combination { fault, phase }
 }
 
 // What a combination's entry has counted since it was made, or none if it has no entry now.
 export fn Tally.get(self, fault: Fault, phase: Phase) -> Occurrences? fails Damage {
   // It finds every entry that's stored, and no other.
-  claim if @check() succeeds { succeeds and result == @slots.stored(pack(fault, phase)) }
+  claim if @check() succeeds { succeeds and result == @contents.stored(pack(fault, phase)) }
 
-  place = try @slots.find(pack(fault, phase))
-  @slots.counters.get(place.slot)
+  place = try @contents.find(pack(fault, phase))
+  @contents.counters.get(place.slot)
 }
 
 // A subsystem's occurrences that no entry holds, or none if there haven't been any.
-export fn Tally.total(self, subsystem: Subsystem) -> Total? { @slots.totals.get(subsystem) }
+export fn Tally.total(self, subsystem: Subsystem) -> Total? { @contents.totals.get(subsystem) }
 
 // The highest last time of any entry or total, or none if there are neither. It follows no links,
 // so it works on a damaged tally.
@@ -395,7 +398,7 @@ export fn Tally.latest_time(self) -> u32? {
 export fn Tally.each_entry(self, visit: fn(Entry)) fails Damage {
   var unreadable: Slot? = none
   for slot in 0..capacity {
-    if @slots.is_vacant(slot) { continue }
+    if @contents.is_vacant(slot) { continue }
     if @entry_in(slot) is some(entry) { visit(entry) } else { unreadable = slot }
   }
 
@@ -414,7 +417,7 @@ pub fn Tally.entries(self) -> List<Entry> fails Damage {
 // Fails unless the links form sound chains, along which every entry can be found. It isn't a
 // checksum. It doesn't look at the watch, counts, times or totals, and it misses a key that was
 // changed to one that could be in that slot, or zeroed in a slot with no links.
-export fn Tally.check(self) fails Damage { @slots.check() }
+export fn Tally.check(self) fails Damage { @contents.check() }
 
 // Takes in the newest good save, if there is one, and keeps what has been recorded so far. It takes
 // the saved watch too, unless the tally already has one. The areas' bytes mustn't change during
@@ -423,42 +426,42 @@ export fn Tally.restore(edit self, a: AreaBytes, b: AreaBytes) -> Restored
     fails Damage | OutOfTurn {
   claim if not ((old self).check() succeeds) {
     fails Damage
-  } else if (old self).slots.is_restored() {
+  } else if (old self).contents.is_restored() {
     fails OutOfTurn.already_restored
   } else {
-    succeeds and @slots.is_restored()
+    succeeds and @contents.is_restored()
   }
 
   claim if fails { identical(self, old self) }
 
   // No occurrence is lost or doubled, and no entry gives way to a less serious one.
   claim if succeeds and newest_save(a, b) is some(save) {
-    @has_merged(Tally { slots: decode(save) }, old self)
+    @has_merged(Tally { contents: decode(save) }, old self)
   }
 
   // Whatever it had recorded, it isn't behind the save.
-  claim if succeeds and newest_save(a, b) is some(save) { not @slots.is_behind(decode(save)) }
+  claim if succeeds and newest_save(a, b) is some(save) { not @contents.is_behind(decode(save)) }
 
   // An empty tally gets just the entries and totals that were saved.
   claim if succeeds and (old self).is_empty() and newest_save(a, b) is some(save) {
-    is_save_of(save, @slots)
+    is_save_of(save, @contents)
   }
 
   // It keeps its own watch, or else gets the saved one.
   claim if succeeds and (old self).watched() is none and newest_save(a, b) is some(save) {
-    has_watch_of(save, @slots)
+    has_watch_of(save, @contents)
   } else {
     @watched() == (old self).watched()
   }
 
   claim if newest_save(a, b) is none {
-    identical(@slots, Slots { ..old @slots, restored_bits: @slots.restored_bits })
+    identical(@contents, Contents { ..old @contents, restored_bits: @contents.restored_bits })
   }
 
   claim never allocates
 
   @check()
-  if @slots.is_restored() { fail OutOfTurn.already_restored }
+  if @contents.is_restored() { fail OutOfTurn.already_restored }
 
   used = newest(a, b)
   match used {
@@ -467,9 +470,12 @@ export fn Tally.restore(edit self, a: AreaBytes, b: AreaBytes) -> Restored
     none => {}
   }
 
-  spec unmarked = @slots
-  @slots.mark_restored()
-  proof if newest_save(a, b) is some(save) { slots.ignores_mark(unmarked, @slots, decode(save)) }
+  spec unmarked = @contents
+  @contents.mark_restored()
+  proof if newest_save(a, b) is some(save) {
+    contents.ignores_mark(unmarked, @contents, decode(save))
+  }
+
   Restored { a: state_of(a), b: state_of(b), used }
 }
 
@@ -479,24 +485,24 @@ export fn Tally.restore(edit self, a: AreaBytes, b: AreaBytes) -> Restored
 export fn Tally.save(self, a: AreaBytes, b: AreaBytes) -> Save? fails Damage | OutOfTurn {
   claim if not (@check() succeeds) {
     fails Damage
-  } else if not @slots.is_restored() {
+  } else if not @contents.is_restored() {
     fails OutOfTurn.not_restored
-  } else if newest_save(a, b) is some(kept) and @slots.is_behind(decode(kept)) {
+  } else if newest_save(a, b) is some(kept) and @contents.is_behind(decode(kept)) {
     fails OutOfTurn.behind
   } else {
     succeeds
   }
 
   // It never gives bytes to write while it's behind, however it came to be.
-  claim if succeeds and newest_save(a, b) is some(kept) { not @slots.is_behind(decode(kept)) }
+  claim if succeeds and newest_save(a, b) is some(kept) { not @contents.is_behind(decode(kept)) }
 
   claim if succeeds and result is some(save) { save.follows(a, b) }
   claim if @is_intact() and succeeds and result is some(save) { @is_saved_in(save.bytes) } by {
-    if result is some(save) { saves.matching_is_exact(save.bytes, @slots) }
+    if result is some(save) { saves.matching_is_exact(save.bytes, @contents) }
   }
 
   // It isn't behind its own save.
-  claim if succeeds and result is some(save) { not @slots.is_behind(decode(save.bytes)) }
+  claim if succeeds and result is some(save) { not @contents.is_behind(decode(save.bytes)) }
 
   // No change goes unsaved, and no write is wasted.
   claim if @is_intact() and succeeds {
@@ -506,8 +512,8 @@ export fn Tally.save(self, a: AreaBytes, b: AreaBytes) -> Save? fails Damage | O
   claim never allocates
 
   @check()
-  if not @slots.is_restored() { fail OutOfTurn.not_restored }
-  next_save(@slots, a, b)
+  if not @contents.is_restored() { fail OutOfTurn.not_restored }
+  next_save(@contents, a, b)
 }
 
 // Counts some occurrences of one combination, all in the same entry or total.
@@ -517,25 +523,25 @@ inline fn Tally.add(edit self, fault: Fault, phase: Phase, occurrences: Occurren
   claim if (old self).check() succeeds and succeeds {
     every other: u16 {
       if result is :replaced(evicted) and other == pack(evicted.fault, evicted.phase) {
-        (old self).slots.stored(other) == evicted.occurrences and @slots.stored(other) is none
+        (old self).contents.stored(other) == evicted.occurrences and @contents.stored(other) is none
       } else {
-        other == pack(fault, phase) or @slots.stored(other) == (old self).slots.stored(other)
+        other == pack(fault, phase) or @contents.stored(other) == (old self).contents.stored(other)
       }
     }
   }
 
-  claim every slot, held in old @slots.keys {
-    held == slots.vacant
+  claim every slot, held in old @contents.keys {
+    held == vacant
       or held == pack(fault, phase)
       or (succeeds and result is :replaced(evicted) and held == pack(evicted.fault, evicted.phase))
-      or @slots.has_entry(held, (old self).slots.counters.get(slot))
+      or @contents.has_entry(held, (old self).contents.counters.get(slot))
   }
 
   claim if succeeds and result is :replaced(evicted) { (old self).gives_way(evicted, fault, phase) }
   claim if (old self).check() succeeds { @keeps_entry_flags(old self) }
 
   // These are what a restore needs. The rest are on `record`.
-  claim if (old self).check() succeeds { @slots.has_severities_of(old @slots) }
+  claim if (old self).check() succeeds { @contents.has_severities_of(old @contents) }
   claim if (old self).check() succeeds {
     succeeds and @check() succeeds and @has_taken(old self, pack(fault, phase), occurrences)
   }
@@ -550,40 +556,40 @@ inline fn Tally.add(edit self, fault: Fault, phase: Phase, occurrences: Occurren
 
   key = pack(fault, phase)
   {
-    if @slots.find(key) is some(place) {
-      @slots.counters.add(place.slot, occurrences)
-      proof slots.one_slot_changed(old @slots, @slots, place.slot)
+    if @contents.find(key) is some(place) {
+      @contents.counters.add(place.slot, occurrences)
+      proof contents.one_slot_changed(old @contents, @contents, place.slot)
       return :counted
     }
 
-    weakest = @slots.weakest()
-    if @slots.is_vacant(weakest) {
+    weakest = @contents.weakest()
+    if @contents.is_vacant(weakest) {
       // In a damaged table, the slot may be part of a chain, or the search may have missed the key.
       @check()
-      @slots.insert(key, occurrences, weakest)
+      @contents.insert(key, occurrences, weakest)
       return :added
     }
 
     held = @entry_in(weakest) else fail Damage { flaw: :bad_key, slot: weakest }
     if not @gives_way(held, fault, phase) {
-      @slots.totals.add(fault, occurrences)
+      @contents.totals.add(fault, occurrences)
       return :folded
     }
 
-    spare = @fold(held.fault, @slots.place_of(weakest))
-    spec emptied = @slots
-    @slots.insert(key, occurrences, spare)
+    spare = @fold(held.fault, @contents.place_of(weakest))
+    spec emptied = @contents
+    @contents.insert(key, occurrences, spare)
     proof refilled(old self, emptied, self, spare, key, weakest)
     proof eviction_keeps_flags(old self, self, held)
     proof eviction_takes_in(old self, self, held, key, occurrences)
-    proof eviction_keeps_entries(old @slots, emptied, @slots, weakest)
+    proof eviction_keeps_entries(old @contents, emptied, @contents, weakest)
     prove held.occurrences.count == 0
-      or @slots.totals.reaches(held.fault.subsystem, Int(held.fault.severity) + 1)
-    proof keeps_severities(old @slots, @slots, held.fault, held.phase)
+      or @contents.totals.reaches(held.fault.subsystem, Int(held.fault.severity) + 1)
+    proof keeps_severities(old @contents, @contents, held.fault, held.phase)
     :replaced(held)
   } catch damage {
     // A total needs no links, so it can take what a damaged table can't.
-    @slots.totals.add(fault, occurrences)
+    @contents.totals.add(fault, occurrences)
     fail damage
   }
 }
@@ -592,8 +598,8 @@ inline fn Tally.add(edit self, fault: Fault, phase: Phase, occurrences: Occurren
 // costs a more serious entry.
 fn Tally.gives_way(self, held: Entry, fault: Fault, phase: Phase) -> Bool {
   if held.fault.severity == fault.severity {
-    if @slots.is_watched(pack(fault, phase)) { return true }
-    if @slots.is_watched(pack(held.fault, held.phase)) { return false }
+    if @contents.is_watched(pack(fault, phase)) { return true }
+    if @contents.is_watched(pack(held.fault, held.phase)) { return false }
   }
 
   may_evict(fault.severity, held.fault.severity)
@@ -609,34 +615,34 @@ table may_evict(newcomer: Severity, held: Severity) -> Bool {
 
 // Moves an entry's occurrences to its subsystem's total, and returns the slot that this frees.
 fn Tally.fold(edit self, fault: Fault, place: Place) -> Slot fails Damage {
-  proved require not @slots.is_vacant(place.slot) and @slots.is_place(place)
+  proved require not @contents.is_vacant(place.slot) and @contents.is_place(place)
 
-  occurrences = @slots.counters.get(place.slot)
-  freed = @slots.remove(place)
-  @slots.totals.add(fault, occurrences)
+  occurrences = @contents.counters.get(place.slot)
+  freed = @contents.remove(place)
+  @contents.totals.add(fault, occurrences)
   freed
 }
 
 fn Tally.entry_in(self, slot: Slot) -> Entry? {
-  claim if result is some(entry) { pack(entry.fault, entry.phase) == @slots.keys[slot] }
+  claim if result is some(entry) { pack(entry.fault, entry.phase) == @contents.keys[slot] }
 
-  (fault, phase) = try unpack(@slots.keys[slot])
-  Entry { fault, phase, occurrences: @slots.counters.get(slot) }
+  (fault, phase) = try unpack(@contents.keys[slot])
+  Entry { fault, phase, occurrences: @contents.counters.get(slot) }
 }
 
 // Whether it passes its check, and its counters make sense, which the check doesn't look at.
 internal spec fn Tally.is_intact(self) -> Bool {
-  @check() succeeds and @slots.totals.is_intact() and @slots.has_counts()
+  @check() succeeds and @contents.totals.is_intact() and @contents.has_counts()
 }
 
 internal spec fn Tally.is_saved_in(self, save: AreaBytes) -> Bool {
-  is_save_of(save, @slots) and has_watch_of(save, @slots)
+  is_save_of(save, @contents) and has_watch_of(save, @contents)
 }
 
 spec fn Tally.is_watching(self, fault: Fault, phase: Phase) -> Bool {
   claim result == (@watched() == Combination { fault, phase })
 
-  @slots.is_watched(pack(fault, phase))
+  @contents.is_watched(pack(fault, phase))
 }
 
 // Whether `get` finds each entry that it found in `before`, with the same counts, apart from one.
@@ -700,11 +706,11 @@ proof fn eviction_keeps_flags(before: Tally, after: Tally, evicted: Entry) {
   spec gone = pack(evicted.fault, evicted.phase)
 
   require before.check() succeeds, after.check() succeeds
-  require before.slots.stored(gone) == evicted.occurrences, after.slots.stored(gone) is none
+  require before.contents.stored(gone) == evicted.occurrences, after.contents.stored(gone) is none
   require every key: u16 {
     key == gone
-      or before.slots.stored(key) is none
-      or after.slots.stored(key) == before.slots.stored(key)
+      or before.contents.stored(key) is none
+      or after.contents.stored(key) == before.contents.stored(key)
   }
 
   require if is_flagged(evicted.occurrences) {
@@ -715,10 +721,15 @@ proof fn eviction_keeps_flags(before: Tally, after: Tally, evicted: Entry) {
 }
 
 // The newcomer takes a vacant slot, so it disturbs nothing that the removal kept.
-proof fn eviction_keeps_entries(before: Slots, emptied: Slots, after: Slots, evicted: Slot) {
+proof fn eviction_keeps_entries(
+  before: Contents,
+  emptied: Contents,
+  after: Contents,
+  evicted: Slot,
+) {
   require emptied.has_entries_of(before, evicted)
   require every slot, key in emptied.keys {
-    key == slots.vacant
+    key == vacant
       or (after.keys[slot] == key and after.counters.get(slot) == emptied.counters.get(slot))
   }
 
@@ -727,18 +738,18 @@ proof fn eviction_keeps_entries(before: Slots, emptied: Slots, after: Slots, evi
 
 // All of a subsystem's occurrences, in its entries and in its total.
 spec fn Tally.count_for(self, subsystem: Subsystem) -> Int {
-  @slots.count_for(subsystem) + @slots.totals.counters.counts[Int(subsystem)]
+  @contents.count_for(subsystem) + @contents.totals.counters.counts[Int(subsystem)]
 }
 
 // Whether none of a subsystem's counters has reached its maximum.
 spec fn Tally.is_exact(self, subsystem: Subsystem) -> Bool {
-  @slots.totals.counters.counts[Int(subsystem)] < 65_535
-    and every slot in 0..capacity { @slots.share_of(slot, subsystem) < 65_535 }
+  @contents.totals.counters.counts[Int(subsystem)] < 65_535
+    and every slot in 0..capacity { @contents.share_of(slot, subsystem) < 65_535 }
 }
 
 // If this holds, a total that was at its maximum is still there.
 spec fn Tally.totals_only_grew(self, before: Tally) -> Bool {
-  every at, count in before.slots.totals.counters.counts {
-    @slots.totals.counters.counts[at] >= count
+  every at, count in before.contents.totals.counters.counts {
+    @contents.totals.counters.counts[at] >= count
   }
 }

@@ -166,7 +166,7 @@ test "the latest time is the highest of any entry or total" {
 
 test "a tally with broken links still gives its latest time" {
   var tally = full_of(:minor)
-  tally.slots.links.fill(0xff)
+  tally.contents.links.fill(0xff)
   expect tally.latest_time() == 131
 }
 
@@ -174,7 +174,7 @@ test "a tally with broken links fails its check, and can still be read out" {
   var tally = full_of(:minor)
   expect tally.check() succeeds
   before = tally.entries()
-  tally.slots.links.fill(0xff)
+  tally.contents.links.fill(0xff)
   expect tally.check() fails damage
     and "{damage}" == "the fault tally is damaged: slot 0 links to a slot that doesn't exist"
   expect tally.entries() == before
@@ -182,7 +182,7 @@ test "a tally with broken links fails its check, and can still be read out" {
 
 test "an unreadable key is reported, after the other entries" {
   var tally = full_of(:minor), visits = 0
-  tally.slots.keys[4] = 1
+  tally.contents.keys[4] = 1
   expect tally.each_entry(_ => { visits += 1 }) fails Damage { flaw: :bad_key, slot: 4 }
   expect visits == capacity - 1
   expect tally.record(boiler(:minor), :idle, 0) fails Damage { flaw: :bad_key, slot: 4 }
@@ -190,7 +190,7 @@ test "an unreadable key is reported, after the other entries" {
 
 test "a fault that meets a broken link is counted in its subsystem's total" {
   var tally = full_of(:minor)
-  tally.slots.links[slots.home_of(pack(boiler(:critical), :heating))] |= 0x80
+  tally.contents.links[contents.home_of(pack(boiler(:critical), :heating))] |= 0x80
   expect tally.record(boiler(:critical), :heating, 300) fails Damage { flaw: :bad_link, .. }
   expect tally.total(:boiler) == Total { occurrences: once(300), worst: :critical }
 }
@@ -198,7 +198,7 @@ test "a fault that meets a broken link is counted in its subsystem's total" {
 // A steam fault whose home is the given slot, when the machine is idle.
 fn with_home(home: Slot, severity: Severity) -> Fault {
   var fault = Fault { subsystem: :steam, code: 0, severity }
-  while slots.home_of(pack(fault, :idle)) != home { fault.code += 1 }
+  while contents.home_of(pack(fault, :idle)) != home { fault.code += 1 }
   fault
 }
 
@@ -209,7 +209,7 @@ fn with_broken_chain() -> Tally {
   for severity in [Severity.minor, :critical] { _ = tally.record(with_home(9, severity), :idle, 0) }
   for code in 2..capacity { _ = tally.record(pump(code, :minor), :idle, 100) }
   key = pack(with_home(9, :critical), :idle)
-  tally.slots.links[tally.slots.keys.find(key) else panic("it was recorded")] = 0x80
+  tally.contents.links[tally.contents.keys.find(key) else panic("it was recorded")] = 0x80
   expect tally.get(with_home(9, :critical), :idle) == once(0)
   tally
 }
@@ -235,7 +235,7 @@ test "a new entry doesn't hide a critical one that lies beyond a zeroed key" {
     _ = tally.record(with_home(9, severity), :idle, 0)
   }
 
-  tally.slots.keys[1] = 0
+  tally.contents.keys[1] = 0
   expect tally.get(with_home(9, :critical), :idle) == once(0)
   expect tally.record(with_home(0, :minor), :idle, 1) fails Damage { flaw: :stray_link, .. }
   expect tally.get(with_home(9, :critical), :idle) == once(0)
@@ -244,7 +244,7 @@ test "a new entry doesn't hide a critical one that lies beyond a zeroed key" {
 test "a fault whose entry was cut off doesn't quietly start a second one" {
   var tally = Tally.new()
   for severity in [Severity.minor, :critical] { _ = tally.record(with_home(9, severity), :idle, 0) }
-  tally.slots.links[9] = 0
+  tally.contents.links[9] = 0
   expect tally.record(with_home(9, :critical), :idle, 1) fails Damage { flaw: :unreachable, .. }
   expect tally.entries().size == 2
   expect tally.total(:steam) == Total { occurrences: once(1), worst: :critical }
@@ -265,7 +265,7 @@ test "a damaged tally is neither saved nor restored into, but a new one can be" 
 
   // Either way, one of the two calls is out of turn as well.
   if each(true, false) { _ = tally.restore(erased, erased) }
-  tally.slots.links[3] = 0x80
+  tally.contents.links[3] = 0x80
   before = tally
   expect tally.save(a, erased) fails Damage { flaw: :bad_link, slot: 3 }
   expect tally.restore(a, erased) fails Damage { flaw: :bad_link, slot: 3 }
@@ -280,10 +280,10 @@ test "a damaged tally is neither saved nor restored into, but a new one can be" 
 
 test "damage that the check can't see doesn't spoil the save" {
   var tally = full_of(:minor), restarted = Tally.new()
-  tally.slots.counters.counts[4] = 0
-  tally.slots.counters.firsts[5] = 0xffff_ffff
-  tally.slots.totals.severities.fill(0xff)
-  tally.slots.totals.counters.counts[0] = 1
+  tally.contents.counters.counts[4] = 0
+  tally.contents.counters.firsts[5] = 0xffff_ffff
+  tally.contents.totals.severities.fill(0xff)
+  tally.contents.totals.counters.counts[0] = 1
   a = first_save(tally)
   expect restarted.restore(a, erased).used == :a
   expect restarted.entries() == tally.entries().filter(entry => entry.occurrences.count > 0)
@@ -297,16 +297,16 @@ test "damage that the check can't see doesn't spoil the save" {
 test "one flipped bit lets no call through out of turn" {
   var tally = Tally.new()
   bit = u8(1) << each(0..8)
-  tally.slots.restored_bits ^= bit
+  tally.contents.restored_bits ^= bit
   expect tally.save(erased, erased) fails OutOfTurn.not_restored
   expect tally.restore(erased, erased) succeeds
-  tally.slots.restored_bits ^= bit
+  tally.contents.restored_bits ^= bit
   expect tally.restore(erased, erased) fails OutOfTurn.already_restored
 }
 
 test "a damaged tally can still watch and stop watching" {
   var tally = full_of(:minor)
-  tally.slots.links.fill(0xff)
+  tally.contents.links.fill(0xff)
   before = tally
   tally.watch(boiler(:minor), :heating)
   expect tally.watched() == Combination { fault: boiler(:minor), phase: :heating }
@@ -316,7 +316,7 @@ test "a damaged tally can still watch and stop watching" {
 
 test "a watch that's damaged into no key counts as none, and doesn't spoil the save" {
   var damaged = full_of(:minor), tally = Tally.new()
-  damaged.slots.watch = 0x3fff
+  damaged.contents.watch = 0x3fff
   expect damaged.watched() is none
   a = first_save(damaged)
   expect tally.restore(a, erased).used == :a and tally.watched() is none
@@ -338,19 +338,19 @@ test "a second tally doesn't bury the first one's save, and the other refusals c
   expect storage.save(second) fails OutOfTurn.behind
   expect restart(storage).get(leak, :idle) == once(300)
 
-  second.slots.links[3] = 0x80
+  second.contents.links[3] = 0x80
   expect storage.save(second) fails Damage { flaw: :bad_link, slot: 3 }
   expect storage.save(Tally.new()) fails OutOfTurn.not_restored
 }
 
 test "a tally whose count was lowered by damage is behind" {
   var (tally, storage) = after_two_saves()
-  slot = tally.slots.keys.find(pack(overheated, :idle)) else panic("it has an entry")
-  tally.slots.counters.counts[slot] = 2
+  slot = tally.contents.keys.find(pack(overheated, :idle)) else panic("it has an entry")
+  tally.contents.counters.counts[slot] = 2
   expect storage.save(tally) fails OutOfTurn.behind
 
   // An entry that counts nothing wouldn't be restored, so its severity would be lost.
-  tally.slots.counters.counts[slot] = 0
+  tally.contents.counters.counts[slot] = 0
   for _ in 0..3 { _ = tally.record(boiler(:minor), :idle, 300) }
   expect storage.save(tally) fails OutOfTurn.behind
 }

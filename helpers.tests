@@ -1,4 +1,4 @@
-import ./slots { Slot, home_of }
+import ./contents { Slot, home_of }
 
 // The first key from `start` on that has the given home.
 pub fn key_with_home(home: Slot, start: u16) -> u16 {

@@ -7,7 +7,7 @@ import crc
 import ./checksum { checksum }
 import ./counters { Occurrences }
 import ./fault { Severity, Subsystem, level_of, subsystem_of, unpack }
-import ./slots { Slots, capacity, share }
+import ./contents { Contents, capacity, share }
 import ./totals { Total }
 
 // How many bytes each lasting area has.
@@ -36,27 +36,27 @@ const empty_row = Row { label: 0, occurrences: Occurrences { count: 0, first: 0,
 fn Row.is_empty(self) -> Bool { @occurrences.count == 0 }
 
 // Makes a save that begins and ends with `stamp`.
-pub fn encode(slots: Slots, number: u32, stamp: u8) -> AreaBytes {
+pub fn encode(contents: Contents, number: u32, stamp: u8) -> AreaBytes {
   claim result[0] == stamp and result[last_at] == stamp and number_of(result) == number
-  claim if slots.is_sound() { is_whole(result) }
-  claim matches(result, slots)
-  claim if slots.is_sound() { not slots.is_behind(decode(result)) }
+  claim if contents.is_sound() { is_whole(result) }
+  claim matches(result, contents)
+  claim if contents.is_sound() { not contents.is_behind(decode(result)) }
 
   var bytes: AreaBytes = [0; area_size]
   for at in 0..row_count {
-    invariant every done in 0..at { read_row(bytes, done) == row_for(slots, done) }
+    invariant every done in 0..at { read_row(bytes, done) == row_for(contents, done) }
 
-    write_row(edit bytes, at, row_for(slots, at))
+    write_row(edit bytes, at, row_for(contents, at))
   }
 
   bytes[0] = stamp
   bytes[format_at..number_at].copy_from(format)
   bytes.store_le32(number_at, number)
-  bytes.store_le16(watch_at, slots.watch)
+  bytes.store_le16(watch_at, contents.watch)
   bytes[last_at] = stamp
   bytes.store_le32(checksum_at, checksum(bytes[..checksum_at]))
-  prove every at in 0..row_count { read_row(bytes, at) == row_for(slots, at) }
-  proof if slots.is_sound() { keeps_up_with_own_rows(bytes, slots) }
+  prove every at in 0..row_count { read_row(bytes, at) == row_for(contents, at) }
+  proof if contents.is_sound() { keeps_up_with_own_rows(bytes, contents) }
   bytes
 }
 
@@ -88,8 +88,8 @@ pub fn number_of(save: AreaBytes) -> u32 { save.load_le32(number_at) }
 
 pub fn watch_in(save: AreaBytes) -> u16 { save.load_le16(watch_at) }
 
-// Builds the table that a whole save describes.
-pub fn decode(save: AreaBytes) -> Slots {
+// Builds the contents that a whole save describes.
+pub fn decode(save: AreaBytes) -> Contents {
   proved require is_whole(save)
 
   claim result.is_sound() and result.has_counts() and result.totals.is_intact()
@@ -98,59 +98,63 @@ pub fn decode(save: AreaBytes) -> Slots {
     result.count_for(subsystem) == count_before(subsystem, capacity, at => read_row(save, at))
   }
 
-  var slots = Slots.new()
+  var contents = Contents.new()
   for at in 0..capacity {
     // The table has just the rows so far, and room for the rest.
-    invariant slots.is_sound() and slots.vacancies() >= capacity - at
-    invariant every key: u16 { slots.stored(key) == entry_before(save, key, at) }
+    invariant contents.is_sound() and contents.vacancies() >= capacity - at
+    invariant every key: u16 { contents.stored(key) == entry_before(save, key, at) }
     invariant every subsystem: Subsystem {
-      slots.count_for(subsystem) == count_before(subsystem, at, done => read_row(save, done))
+      contents.count_for(subsystem) == count_before(subsystem, at, done => read_row(save, done))
     }
 
     row = read_row(save, at)
     proof looks_up(save, row.label, at)
-    if not row.is_empty() { slots.insert(row.label, row.occurrences, slots.weakest()) }
+    if not row.is_empty() {
+      contents.insert(row.label, row.occurrences, contents.weakest())
+    }
   }
 
   for at, subsystem in Subsystem.all {
-    invariant slots.totals.is_intact() and every other: Subsystem {
-      slots.totals.get(other) == if Int(other) < at { total_in(save, other) } else { none }
+    invariant contents.totals.is_intact() and every other: Subsystem {
+      contents.totals.get(other) == if Int(other) < at { total_in(save, other) } else { none }
     }
 
-    if total_in(save, subsystem) is some(total) { slots.totals.combine(subsystem, total) }
+    if total_in(save, subsystem) is some(total) { contents.totals.combine(subsystem, total) }
   }
 
-  slots.watch = watch_in(save)
-  slots
+  contents.watch = watch_in(save)
+  contents
 }
 
-// Whether a save has just a table's watch, entries and totals, whichever slots they're in.
-pub fn matches(save: AreaBytes, slots: Slots) -> Bool {
-  unpack(watch_in(save)) == unpack(slots.watch)
-    and (Subsystem.all.all(subsystem => total_in(save, subsystem) == slots.totals.get(subsystem)))
+// Whether a save has just a tally's watch, entries and totals, whichever slots they're in.
+pub fn matches(save: AreaBytes, contents: Contents) -> Bool {
+  unpack(watch_in(save)) == unpack(contents.watch)
+    and (Subsystem.all.all(
+      subsystem => total_in(save, subsystem) == contents.totals.get(subsystem)
+    ))
     and every at in 0..capacity {
-      (saved, held) = (read_row(save, at), row_for(slots, at))
-      (saved.is_empty() or any slot in 0..capacity { row_for(slots, slot) == saved })
+      (saved, held) = (read_row(save, at), row_for(contents, at))
+      (saved.is_empty() or any slot in 0..capacity { row_for(contents, slot) == saved })
         and (held.is_empty() or any row in 0..capacity { read_row(save, row) == held })
     }
 }
 
-// Whether a save has a higher count or a worse severity than a table, in any subsystem. It goes by
-// the rows, since decoding them would put a second table on the stack.
-pub fn is_ahead_of(save: AreaBytes, slots: Slots) -> Bool {
+// Whether a save has a higher count or a worse severity than a tally, in any subsystem. It goes by
+// the rows, since decoding them would put another 512 bytes on the stack.
+pub fn is_ahead_of(save: AreaBytes, contents: Contents) -> Bool {
   proved require is_whole(save)
 
-  claim if slots.is_sound() { result == slots.is_behind(decode(save)) }
+  claim if contents.is_sound() { result == contents.is_behind(decode(save)) }
 
   for done, subsystem in Subsystem.all {
     invariant every other: Subsystem {
-      if slots.is_sound() and Int(other) < done { slots.keeps_up_in(other, decode(save)) }
+      if contents.is_sound() and Int(other) < done { contents.keeps_up_in(other, decode(save)) }
     }
 
     saved = overall(subsystem, at => read_row(save, at))
-    held = overall(subsystem, at => row_for(slots, at))
+    held = overall(subsystem, at => row_for(contents, at))
     proof sums_up_save(saved, subsystem, save)
-    proof if slots.is_sound() { sums_up_table(held, subsystem, slots) }
+    proof if contents.is_sound() { sums_up_contents(held, subsystem, contents) }
     if saved.count > held.count or saved.level > held.level { return true }
   }
 
@@ -184,15 +188,15 @@ fn total_in(save: AreaBytes, subsystem: Subsystem) -> Total? {
   Total { occurrences: row.occurrences, worst: try Severity.all.get(row.label) }
 }
 
-fn row_for(slots: Slots, at: RowIndex) -> Row {
+fn row_for(contents: Contents, at: RowIndex) -> Row {
   if at >= capacity {
-    total = slots.totals.get(Subsystem.all[at - capacity]) else return empty_row
+    total = contents.totals.get(Subsystem.all[at - capacity]) else return empty_row
     return Row { label: u16(Int(total.worst)), occurrences: total.occurrences }
   }
 
   // A vacant slot still has the counter of the entry that left it.
-  if slots.is_vacant(at) { return empty_row }
-  Row { label: slots.keys[at], occurrences: slots.counters.get(at) }
+  if contents.is_vacant(at) { return empty_row }
+  Row { label: contents.keys[at], occurrences: contents.counters.get(at) }
 }
 
 fn read_row(bytes: AreaBytes, at: RowIndex) -> Row {
@@ -219,14 +223,14 @@ fn write_row(edit bytes: AreaBytes, at: RowIndex, row: Row) {
   bytes.store_le32(start + 8, row.occurrences.last)
 }
 
-// Whether a save has just a table's entries and totals.
-pub spec fn is_save_of(save: AreaBytes, slots: Slots) -> Bool {
-  (every key: u16 { entry_before(save, key, capacity) == slots.stored(key) })
-    and every subsystem: Subsystem { total_in(save, subsystem) == slots.totals.get(subsystem) }
+// Whether a save has just a tally's entries and totals.
+pub spec fn is_save_of(save: AreaBytes, contents: Contents) -> Bool {
+  (every key: u16 { entry_before(save, key, capacity) == contents.stored(key) })
+    and every subsystem: Subsystem { total_in(save, subsystem) == contents.totals.get(subsystem) }
 }
 
-pub spec fn has_watch_of(save: AreaBytes, slots: Slots) -> Bool {
-  unpack(watch_in(save)) == unpack(slots.watch)
+pub spec fn has_watch_of(save: AreaBytes, contents: Contents) -> Bool {
+  unpack(watch_in(save)) == unpack(contents.watch)
 }
 
 // What the rows before `end` have for a key.

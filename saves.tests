@@ -6,12 +6,12 @@ import ./helpers { key_with_home }
 const stall = pack(Fault { subsystem: :pump, code: 2, severity: :serious }, :extraction)
 
 // One entry, and a total for water.
-fn sample() -> Slots {
-  var slots = Slots.new()
-  slots.insert(stall, Occurrences { count: 3, first: 1200, last: 2000 }, 0)
+fn sample() -> Contents {
+  var contents = Contents.new()
+  contents.insert(stall, Occurrences { count: 3, first: 1200, last: 2000 }, 0)
   flood = Occurrences { count: 65_535, first: 5, last: 0xffff_fffe }
-  slots.totals.combine(:water, Total { occurrences: flood, worst: :critical })
-  slots
+  contents.totals.combine(:water, Total { occurrences: flood, worst: :critical })
+  contents
 }
 
 // Machines in the field hold saves like this one, which was made with Python's struct and zlib.
@@ -25,7 +25,7 @@ test "a save has the documented layout" {
 }
 
 test "a save's watch has the documented place" {
-  save = encode(Slots { ..sample(), watch: stall }, 0x0102_0304, 2)
+  save = encode(Contents { ..sample(), watch: stall }, 0x0102_0304, 2)
   expect save[..488] == encode(sample(), 0x0102_0304, 2)[..488]
   expect codec.hex(save[488..]) == "1488" + "00".repeat(17) + "9fa283ee02"
 }
@@ -73,10 +73,10 @@ test "a save in another format isn't whole" {
   expect not is_whole(with_right_checksum(bytes))
 }
 
-fn with_keys(keys: [u16]) -> Slots {
-  var slots = Slots.new()
-  for key in keys { slots.insert(key, once(key), slots.weakest()) }
-  slots
+fn with_keys(keys: [u16]) -> Contents {
+  var contents = Contents.new()
+  for key in keys { contents.insert(key, once(key), contents.weakest()) }
+  contents
 }
 
 test "a full table whose keys all collide is rebuilt, and matches in any order" {
@@ -89,9 +89,9 @@ test "a full table whose keys all collide is rebuilt, and matches in any order" 
   expect not matches(encode(with_keys(keys[1..]), 7, 1), with_keys(keys))
 }
 
-test "a save doesn't match a table that differs in any one field" {
+test "a save doesn't match contents that differ in any one field" {
   var changed = sample()
-  (slot, water) = (slots.home_of(stall), Int(Subsystem.water))
+  (slot, water) = (contents.home_of(stall), Int(Subsystem.water))
   match each(0..9) {
     0 => changed.keys[slot] += 1
     1 => changed.counters.counts[slot] += 1

@@ -1,16 +1,11 @@
-// The coalesced hash table. A key goes in its home slot if that's vacant. Otherwise it goes in any
-// vacant slot, which is linked in right after its home. That slot may be a later key's home, so
-// chains from different homes grow together.
+// The coalesced hash table that holds a tally's entries. A key goes in its home slot if that's
+// vacant. Otherwise it goes in any vacant slot, which is linked in right after its home. That slot
+// may be a later key's home, so chains from different homes grow together.
 //
 // Every field is a plain number, and no function trusts a link, so damaged memory can't send one
 // out of bounds or into an endless loop.
 
-part proofs/behind, proofs/checking, proofs/removal
-
-import ./counters { Counters, Occurrences }
-import ./fault { Subsystem, is_key_of, level_of }
-import ./proofs/chains { are_chains, distance_of, end_of, leads_to, next_of, walk }
-import ./totals { Totals }
+part of contents
 
 const slot_bits = 5
 
@@ -39,57 +34,15 @@ Damage is Shown {
   }
 }
 
-pub data Slots {
-  counters: Counters<capacity>,
-  keys: [u16; capacity],
-
-  // A link is one more than the slot that it leads to, so that a table of zeros is an empty one.
-  links: [u8; capacity],
-
-  // What has overflowed the table. A large record is padded to a multiple of 64 bytes, so the
-  // totals have to be inside this one: beside it, they'd take a tally from 512 bytes to 576.
-  totals: Totals,
-
-  // The key that's watched, whether or not it has an entry. It's here for the same reason.
-  watch: u16,
-
-  // Whether the tally has been restored, eight times over.
-  restored_bits: u8,
-}
-
 // Where a key is, and the slot that links to it. A key in its home slot always begins a chain.
 pub data Place { slot: Slot, previous: Slot? }
-
-pub fn Slots.new() -> Slots {
-  claim result.is_sound()
-
-  Slots {
-    counters: Counters.new(),
-    keys: [vacant; capacity],
-    links: [end_of_chain; capacity],
-    totals: Totals.new(),
-    watch: vacant,
-    restored_bits: 0,
-  }
-}
-
-// The check doesn't cover these bits, so they vote, or one flip could bury or double the history.
-pub fn Slots.is_restored(self) -> Bool { @restored_bits.count_ones() > 4 }
-
-pub fn Slots.mark_restored(edit self) { @restored_bits = 0xff }
 
 // Fibonacci hashing, which scatters neighboring codes and phases.
 pub fn home_of(key: u16) -> Slot { Int((u32(key) *% 0x9e37_79b1) >> (32 - slot_bits)) }
 
-pub fn Slots.is_vacant(self, slot: Slot) -> Bool { @keys[slot] == vacant }
+pub fn Contents.is_vacant(self, slot: Slot) -> Bool { @keys[slot] == vacant }
 
-// The check doesn't cover the watch, so one that has been damaged into no key at all counts as
-// none.
-pub fn Slots.has_watch(self) -> Bool { level_of(@watch) > 0 }
-
-pub fn Slots.is_watched(self, key: u16) -> Bool { @has_watch() and key == @watch }
-
-pub fn Slots.find(self, key: u16) -> Place? fails Damage {
+pub fn Contents.find(self, key: u16) -> Place? fails Damage {
   claim if succeeds and result is some(place) { @keys[place.slot] == key and @is_place(place) }
 
   // Along proper chains, it looks at just the slots that the key's home leads to.
@@ -137,7 +90,7 @@ pub fn Slots.find(self, key: u16) -> Place? fails Damage {
 }
 
 // The place of the key that's in a slot.
-pub fn Slots.place_of(self, slot: Slot) -> Place fails Damage {
+pub fn Contents.place_of(self, slot: Slot) -> Place fails Damage {
   claim if succeeds { result.slot == slot and @is_place(result) }
   claim if @is_sound() and not @is_vacant(slot) { succeeds }
 
@@ -148,7 +101,7 @@ pub fn Slots.place_of(self, slot: Slot) -> Place fails Damage {
 // The slot that's least worth keeping: a vacant one if there is one, or else the least serious
 // entry. Between equals it's one that isn't watched, then the one that has been quiet the longest,
 // and then the lowest key.
-pub fn Slots.weakest(self) -> Slot {
+pub fn Contents.weakest(self) -> Slot {
   claim every key in @keys { level_of(@keys[result]) <= level_of(key) }
   claim every slot, key in @keys {
     level_of(key) > level_of(@keys[result])
@@ -160,7 +113,7 @@ pub fn Slots.weakest(self) -> Slot {
   if @has_watch() { @lowest_ranked(heeds_watch: true) } else { @lowest_ranked(heeds_watch: false) }
 }
 
-inline fn Slots.lowest_ranked(self, heeds_watch: Bool) -> Slot {
+inline fn Contents.lowest_ranked(self, heeds_watch: Bool) -> Slot {
   proved require heeds_watch == @has_watch()
 
   // Each slot's rank is one number that ends with the slot, so the scan needs no branches.
@@ -182,7 +135,7 @@ inline fn Slots.lowest_ranked(self, heeds_watch: Bool) -> Slot {
 }
 
 // Adds a key that isn't in the table. `spare` is a vacant slot, for when its home is taken.
-pub fn Slots.insert(edit self, key: u16, occurrences: Occurrences, spare: Slot) {
+pub fn Contents.insert(edit self, key: u16, occurrences: Occurrences, spare: Slot) {
   proved require @is_sound() and @is_vacant(spare)
 
   claim every subsystem: Subsystem {
@@ -219,7 +172,7 @@ pub fn Slots.insert(edit self, key: u16, occurrences: Occurrences, spare: Slot) 
 // around it. The chain is cut there instead, and each later key moves into the hole if that's its
 // home, or else is linked in after its home again. A key's home comes before it on the chain, so by
 // then that home has been dealt with.
-pub fn Slots.remove(edit self, place: Place) -> Slot fails Damage {
+pub fn Contents.remove(edit self, place: Place) -> Slot fails Damage {
   proved require not @is_vacant(place.slot) and @is_place(place)
 
   claim succeeds == (old self).is_sound()
@@ -303,7 +256,7 @@ pub fn Slots.remove(edit self, place: Place) -> Slot fails Damage {
 }
 
 // Fails with the first flaw that it finds in the keys and links.
-pub fn Slots.check(self) fails Damage {
+pub fn Contents.check(self) fails Damage {
   claim if succeeds {
     every slot in 0..capacity { @is_vacant(slot) or @find(@keys[slot])?.slot == slot }
   }
@@ -342,7 +295,7 @@ pub fn Slots.check(self) fails Damage {
   proof chains.all_end(@links)
 }
 
-fn Slots.check_entry(self, slot: Slot) fails Damage {
+fn Contents.check_entry(self, slot: Slot) fails Damage {
   claim if succeeds { @passes_check(slot) }
   claim if @is_sound() and not @is_vacant(slot) { succeeds }
 
@@ -362,18 +315,18 @@ fn Slots.check_entry(self, slot: Slot) fails Damage {
 }
 
 // Whether a slot holds a key whose home is elsewhere.
-fn Slots.is_displaced(self, slot: Slot) -> Bool {
+fn Contents.is_displaced(self, slot: Slot) -> Bool {
   not @is_vacant(slot) and home_of(@keys[slot]) != slot
 }
 
-fn Slots.next(self, slot: Slot) -> Slot? fails Damage {
+fn Contents.next(self, slot: Slot) -> Slot? fails Damage {
   link = @links[slot]
   if link == end_of_chain { return none }
   if link > capacity { fail Damage { flaw: :bad_link, slot } }
   Int(link) - 1
 }
 
-fn Slots.link_after(edit self, home: Slot, slot: Slot) {
+fn Contents.link_after(edit self, home: Slot, slot: Slot) {
   claim if are_chains(old @links) and (old self).is_alone(slot) and home != slot {
     are_chains(@links) and leads_to(@links, home, slot) and every from in 0..capacity {
       every to in 0..capacity {
@@ -389,7 +342,7 @@ fn Slots.link_after(edit self, home: Slot, slot: Slot) {
   }
 }
 
-fn Slots.move_entry(edit self, from: Slot, to: Slot) {
+fn Contents.move_entry(edit self, from: Slot, to: Slot) {
   proved require @is_vacant(to)
 
   claim every subsystem: Subsystem { @count_for(subsystem) == (old self).count_for(subsystem) }
@@ -403,20 +356,20 @@ fn Slots.move_entry(edit self, from: Slot, to: Slot) {
 }
 
 // Ends a chain at this slot, and returns where the rest of it starts.
-fn Slots.cut_after(edit self, slot: Slot) -> Slot? fails Damage {
+fn Contents.cut_after(edit self, slot: Slot) -> Slot? fails Damage {
   rest = @next(slot)
   @links[slot] = end_of_chain
   rest
 }
 
 // Whether the table is well formed, and every key's home leads to it.
-pub spec fn Slots.is_sound(self) -> Bool {
+pub spec fn Contents.is_sound(self) -> Bool {
   @is_well_formed() and every slot in 0..capacity { @is_vacant(slot) or @is_reachable(slot) }
 }
 
 // Whether the links form chains of entries, in which only the first may be in its home, and each
 // entry has a key of its own, with a severity.
-spec fn Slots.is_well_formed(self) -> Bool {
+spec fn Contents.is_well_formed(self) -> Bool {
   are_chains(@links)
     and (every slot in 0..capacity { @has_proper_link(slot) })
     and (every slot in 0..capacity { @is_vacant(slot) or level_of(@keys[slot]) > 0 })
@@ -425,22 +378,22 @@ spec fn Slots.is_well_formed(self) -> Bool {
     }
 }
 
-spec fn Slots.has_proper_link(self, slot: Slot) -> Bool {
+spec fn Contents.has_proper_link(self, slot: Slot) -> Bool {
   next = next_of(@links, slot)
   next < 0 or (next < capacity and not @is_vacant(slot) and @is_displaced(next))
 }
 
-spec fn Slots.is_reachable(self, slot: Slot) -> Bool {
+spec fn Contents.is_reachable(self, slot: Slot) -> Bool {
   leads_to(@links, home_of(@keys[slot]), slot)
 }
 
 // Whether a slot has no link, and none leads to it.
-spec fn Slots.is_alone(self, slot: Slot) -> Bool {
+spec fn Contents.is_alone(self, slot: Slot) -> Bool {
   next_of(@links, slot) < 0 and every other in 0..capacity { next_of(@links, other) != slot }
 }
 
 // Whether a place's previous slot links to it, or else it has none and is its key's home.
-pub spec fn Slots.is_place(self, place: Place) -> Bool {
+pub spec fn Contents.is_place(self, place: Place) -> Bool {
   if place.previous is some(previous) {
     next_of(@links, previous) == place.slot
   } else {
@@ -448,7 +401,7 @@ pub spec fn Slots.is_place(self, place: Place) -> Bool {
   }
 }
 
-spec fn Slots.rank_of(self, slot: Slot) -> Int {
+spec fn Contents.rank_of(self, slot: Slot) -> Int {
   (level_of(@keys[slot]) << 54)
     + (Int(@is_watched(@keys[slot])) << 53)
     + (Int(@counters.lasts[slot]) << 21)
@@ -457,31 +410,31 @@ spec fn Slots.rank_of(self, slot: Slot) -> Int {
 }
 
 // What's stored under a key, wherever that is, and whatever the links say.
-pub spec fn Slots.stored(self, key: u16) -> Occurrences? {
+pub spec fn Contents.stored(self, key: u16) -> Occurrences? {
   if key == vacant { return none }
   @counters.get(try @keys.find(key))
 }
 
 // Whether every entry has counted something, which the check doesn't look at.
-pub spec fn Slots.has_counts(self) -> Bool {
+pub spec fn Contents.has_counts(self) -> Bool {
   every key: u16 {
     if @stored(key) is some(occurrences) { occurrences.count > 0 }
   }
 }
 
 // Whether every slot has an entry of this severity or worse. Levels count from 1.
-pub spec fn Slots.is_full_of(self, level: Int) -> Bool {
+pub spec fn Contents.is_full_of(self, level: Int) -> Bool {
   level > 0 and every key in @keys { level_of(key) >= level }
 }
 
-pub spec fn Slots.vacancies(self) -> Int { @keys.count_of(vacant) }
+pub spec fn Contents.vacancies(self) -> Int { @keys.count_of(vacant) }
 
-pub spec fn Slots.has_entry(self, key: u16, occurrences: Occurrences) -> Bool {
+pub spec fn Contents.has_entry(self, key: u16, occurrences: Occurrences) -> Bool {
   any slot in 0..capacity { @keys[slot] == key and @counters.get(slot) == occurrences }
 }
 
 // Whether every entry of `before` is here unchanged, apart from the one in the slot `except`.
-pub spec fn Slots.has_entries_of(self, before: Slots, except: Int) -> Bool {
+pub spec fn Contents.has_entries_of(self, before: Contents, except: Int) -> Bool {
   every slot in 0..capacity {
     slot == except
       or before.is_vacant(slot)
@@ -490,11 +443,11 @@ pub spec fn Slots.has_entries_of(self, before: Slots, except: Int) -> Bool {
 }
 
 // How many of a subsystem's occurrences are counted in entries.
-pub spec fn Slots.count_for(self, subsystem: Subsystem) -> Int {
+pub spec fn Contents.count_for(self, subsystem: Subsystem) -> Int {
   sum_of_shares(@keys, @counters.counts, subsystem)
 }
 
-pub spec fn Slots.share_of(self, slot: Slot, subsystem: Subsystem) -> Int {
+pub spec fn Contents.share_of(self, slot: Slot, subsystem: Subsystem) -> Int {
   share(@keys, @counters.counts, slot, subsystem)
 }
 
@@ -508,7 +461,7 @@ spec fn sum_of_shares(keys: [u16], counts: [u16], subsystem: Subsystem) -> Int {
 }
 
 // A write to one slot changes a subsystem's count by just that slot's share.
-pub proof fn one_slot_changed(before: Slots, after: Slots, changed: Slot) {
+pub proof fn one_slot_changed(before: Contents, after: Contents, changed: Slot) {
   require every slot in 0..capacity {
     slot == changed
       or (before.keys[slot] == after.keys[slot]
@@ -528,7 +481,7 @@ pub proof fn one_slot_changed(before: Slots, after: Slots, changed: Slot) {
   }
 }
 
-pub proof fn counts_nothing(empty: Slots) {
+pub proof fn counts_nothing(empty: Contents) {
   require empty.vacancies() >= capacity
 
   claim every slot in 0..capacity { empty.is_vacant(slot) }

@@ -1,20 +1,20 @@
-// What it means for one table to be behind another. keeping_up.stet shows that no call makes it so.
+// What it means for one tally to be behind another. keeping_up.stet shows that no call makes it so.
 
-part of slots
+part of contents
 
 // Whether `other` has a higher count or a worse severity in some subsystem.
-pub spec fn Slots.is_behind(self, other: Slots) -> Bool {
+pub spec fn Contents.is_behind(self, other: Contents) -> Bool {
   opaque
   any subsystem: Subsystem { not @keeps_up_in(subsystem, other) }
 }
 
-pub spec fn Slots.keeps_up_in(self, subsystem: Subsystem, other: Slots) -> Bool {
+pub spec fn Contents.keeps_up_in(self, subsystem: Subsystem, other: Contents) -> Bool {
   @capped_sum(subsystem) >= other.capped_sum(subsystem) and every level in 1..=3 {
     if other.reaches(subsystem, level) { @reaches(subsystem, level) }
   }
 }
 
-pub spec fn Slots.has_severities_of(self, other: Slots) -> Bool {
+pub spec fn Contents.has_severities_of(self, other: Contents) -> Bool {
   opaque
   every subsystem: Subsystem {
     every level in 1..=3 {
@@ -24,41 +24,41 @@ pub spec fn Slots.has_severities_of(self, other: Slots) -> Bool {
 }
 
 // The counts of a subsystem's entries and total, added up as one counter would.
-pub spec fn Slots.capped_sum(self, subsystem: Subsystem) -> Int {
+pub spec fn Contents.capped_sum(self, subsystem: Subsystem) -> Int {
   min(@count_for(subsystem) + @totals.counters.counts[Int(subsystem)], 65_535)
 }
 
 // Whether a subsystem has counted a fault of this severity or worse. Levels count from 1.
-pub spec fn Slots.reaches(self, subsystem: Subsystem, level: Int) -> Bool {
+pub spec fn Contents.reaches(self, subsystem: Subsystem, level: Int) -> Bool {
   @totals.reaches(subsystem, level) or @has_entry_reaching(subsystem, level)
 }
 
-pub spec fn Slots.has_entry_reaching(self, subsystem: Subsystem, level: Int) -> Bool {
+pub spec fn Contents.has_entry_reaching(self, subsystem: Subsystem, level: Int) -> Bool {
   any key: u16 {
     is_key_of(key, subsystem) and level_of(key) >= level and @has_counted(key)
   }
 }
 
-pub spec fn Slots.has_counted(self, key: u16) -> Bool {
+pub spec fn Contents.has_counted(self, key: u16) -> Bool {
   @stored(key) is some(occurrences) and occurrences.count > 0
 }
 
-// If no call puts a table behind what it was, none puts it behind a save that it wasn't behind.
-pub proof fn keeping_up_carries_over(now: Slots, earlier: Slots, saved: Slots) {
+// If no call puts a tally behind what it was, none puts it behind a save that it wasn't behind.
+pub proof fn keeping_up_carries_over(now: Contents, earlier: Contents, saved: Contents) {
   require not now.is_behind(earlier), not earlier.is_behind(saved)
 
   claim not now.is_behind(saved)
 }
 
-pub proof fn ignores_mark(unmarked: Slots, marked: Slots, saved: Slots) {
-  require marked == Slots { ..unmarked, restored_bits: marked.restored_bits }
+pub proof fn ignores_mark(unmarked: Contents, marked: Contents, saved: Contents) {
+  require marked == Contents { ..unmarked, restored_bits: marked.restored_bits }
 
   claim marked.is_behind(saved) == unmarked.is_behind(saved)
 }
 
-pub proof fn counts_each_share(slots: Slots, subsystem: Subsystem) {
-  claim slots.count_for(subsystem) >= 0
+pub proof fn counts_each_share(contents: Contents, subsystem: Subsystem) {
+  claim contents.count_for(subsystem) >= 0
   claim every slot in 0..capacity {
-    slots.count_for(subsystem) >= slots.share_of(slot, subsystem)
+    contents.count_for(subsystem) >= contents.share_of(slot, subsystem)
   }
 }

@@ -1,9 +1,9 @@
 // What the check does and doesn't notice, when one field of a sound table is written over.
 
-part of slots
+part of contents
 
 // It notices any change to one link.
-pub proof fn changed_link_is_noticed(before: Slots, after: Slots, slot: Slot, link: u8) {
+pub proof fn changed_link_is_noticed(before: Contents, after: Contents, slot: Slot, link: u8) {
   require before.check() succeeds, link != before.links[slot]
   require after.keys == before.keys, after.links == before.links.with_item_at(slot, link)
 
@@ -16,7 +16,7 @@ pub proof fn changed_link_is_noticed(before: Slots, after: Slots, slot: Slot, li
 }
 
 // A displaced entry has just one link to it, so no sound table can do without that one.
-proof fn keeps_link(one: Slots, other: Slots, slot: Slot) {
+proof fn keeps_link(one: Contents, other: Contents, slot: Slot) {
   require one.is_sound(), other.is_sound(), one.keys == other.keys
   require every at in 0..capacity { at == slot or one.links[at] == other.links[at] }
 
@@ -30,7 +30,7 @@ proof fn keeps_link(one: Slots, other: Slots, slot: Slot) {
 
 // It misses a changed key just when the new one could have been there. So it misses a key that's
 // set to zero if no link leads to or from its slot, though that loses the entry.
-pub proof fn changed_key_may_be_missed(before: Slots, after: Slots, slot: Slot, key: u16) {
+pub proof fn changed_key_may_be_missed(before: Contents, after: Contents, slot: Slot, key: u16) {
   require before.check() succeeds, key != before.keys[slot]
   require after.links == before.links, after.keys == before.keys.with_item_at(slot, key)
 
@@ -48,7 +48,7 @@ pub proof fn changed_key_may_be_missed(before: Slots, after: Slots, slot: Slot, 
 }
 
 // Whether an entry has a severity, a search finds it, and its chain ends.
-spec fn Slots.passes_check(self, slot: Slot) -> Bool {
+spec fn Contents.passes_check(self, slot: Slot) -> Bool {
   level_of(@keys[slot]) > 0
     and (@find(@keys[slot]) returns some(place) and place.slot == slot)
     and next_of(@links, walk(@links, slot, capacity)) < 0

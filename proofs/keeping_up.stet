@@ -4,22 +4,22 @@ part of faulttally
 
 // Counts that aren't exact have saturated, so their sum is as high as it's ever compared.
 proof fn keeps_up(after: Tally, before: Tally) {
-  require after.slots.has_severities_of(before.slots)
+  require after.contents.has_severities_of(before.contents)
   require every subsystem: Subsystem {
     if after.is_exact(subsystem) { after.count_for(subsystem) >= before.count_for(subsystem) }
   }
 
-  claim not after.slots.is_behind(before.slots)
+  claim not after.contents.is_behind(before.contents)
 
   prove every subsystem: Subsystem {
-    after.slots.capped_sum(subsystem) >= before.slots.capped_sum(subsystem)
+    after.contents.capped_sum(subsystem) >= before.contents.capped_sum(subsystem)
   } by {
-    slots.counts_each_share(after.slots, subsystem)
+    contents.counts_each_share(after.contents, subsystem)
   }
 }
 
 // An entry's severity is only ever moved to its total.
-proof fn keeps_severities(before: Slots, after: Slots, gone: Fault, gone_phase: Phase) {
+proof fn keeps_severities(before: Contents, after: Contents, gone: Fault, gone_phase: Phase) {
   require every key: u16 {
     if before.has_counted(key) {
       after.has_counted(key)

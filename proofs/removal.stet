@@ -1,15 +1,15 @@
 // Why a removal leaves a sound table sound. `rest` begins the part of the chain that was cut off,
 // whose entries are waiting to be put back. Each pass of the loop puts back the first of them.
 
-part of slots
+part of contents
 
 // What holds between passes. An entry that its home doesn't lead to is waiting, and that home is
 // ready to take it back.
-spec fn Slots.is_mending(self, hole: Slot, rest: Slot?) -> Bool {
+spec fn Contents.is_mending(self, hole: Slot, rest: Slot?) -> Bool {
   @is_mending_apart_from(-1, hole, rest)
 }
 
-spec fn Slots.is_mending_apart_from(self, taken: Int, hole: Slot, rest: Slot?) -> Bool {
+spec fn Contents.is_mending_apart_from(self, taken: Int, hole: Slot, rest: Slot?) -> Bool {
   @is_well_formed()
     and @is_vacant(hole)
     and (if rest is some(first) {
@@ -25,18 +25,18 @@ spec fn Slots.is_mending_apart_from(self, taken: Int, hole: Slot, rest: Slot?) -
     }
 }
 
-spec fn Slots.is_waiting(self, slot: Slot, rest: Slot?) -> Bool {
+spec fn Contents.is_waiting(self, slot: Slot, rest: Slot?) -> Bool {
   rest is some(first) and end_of(@links, slot) == end_of(@links, first)
 }
 
 // Whether an entry's home is the hole, or holds an entry that isn't waiting itself.
-spec fn Slots.has_ready_home(self, slot: Slot, hole: Slot, rest: Slot?) -> Bool {
+spec fn Contents.has_ready_home(self, slot: Slot, hole: Slot, rest: Slot?) -> Bool {
   home = home_of(@keys[slot])
   home == hole or (not @is_vacant(home) and not @is_waiting(home, rest))
 }
 
 // What holds partway through a pass, once `taken` has been cut from the waiting entries.
-spec fn Slots.has_taken(self, taken: Slot, hole: Slot, rest: Slot?) -> Bool {
+spec fn Contents.has_taken(self, taken: Slot, hole: Slot, rest: Slot?) -> Bool {
   @is_mending_apart_from(taken, hole, rest)
     and @is_alone(taken)
     and rest != taken
@@ -45,7 +45,13 @@ spec fn Slots.has_taken(self, taken: Slot, hole: Slot, rest: Slot?) -> Bool {
 }
 
 // Cutting the chain on both sides of an entry, and emptying its slot.
-proof fn began_removal(sound: Slots, parted: Slots, after: Slots, place: Place, rest: Slot?) {
+proof fn began_removal(
+  sound: Contents,
+  parted: Contents,
+  after: Contents,
+  place: Place,
+  rest: Slot?,
+) {
   require sound.is_sound(), not sound.is_vacant(place.slot), sound.is_place(place)
   require parted.links
     == if place.previous is some(previous) {
@@ -72,7 +78,7 @@ proof fn began_removal(sound: Slots, parted: Slots, after: Slots, place: Place, 
 }
 
 // Cutting the first waiting entry from the others.
-proof fn took_first(before: Slots, after: Slots, hole: Slot, taken: Slot, rest: Slot?) {
+proof fn took_first(before: Contents, after: Contents, hole: Slot, taken: Slot, rest: Slot?) {
   require before.is_mending(hole, taken)
   require after.keys == before.keys, after.links == before.links.with_item_at(taken, 0)
   require (rest else -1) == next_of(before.links, taken)
@@ -88,7 +94,7 @@ proof fn took_first(before: Slots, after: Slots, hole: Slot, taken: Slot, rest: 
 }
 
 // Moving it into the hole, which is its home. The slot that it leaves is the new hole.
-proof fn moved_home(before: Slots, after: Slots, hole: Slot, taken: Slot, rest: Slot?) {
+proof fn moved_home(before: Contents, after: Contents, hole: Slot, taken: Slot, rest: Slot?) {
   require before.has_taken(taken, hole, rest), home_of(before.keys[taken]) == hole
   require after.links == before.links
   require after.keys == before.keys.with_item_at(hole, before.keys[taken]).with_item_at(taken, 0)
@@ -99,7 +105,7 @@ proof fn moved_home(before: Slots, after: Slots, hole: Slot, taken: Slot, rest: 
 }
 
 // Or else linking it in after its home.
-proof fn relinked(before: Slots, after: Slots, hole: Slot, taken: Slot, rest: Slot?) {
+proof fn relinked(before: Contents, after: Contents, hole: Slot, taken: Slot, rest: Slot?) {
   spec home = home_of(before.keys[taken])
 
   require before.has_taken(taken, hole, rest), home != hole

@@ -17,36 +17,36 @@ pub proof fn changed_byte_spoils(save: AreaBytes, changed: AreaBytes, at: Size, 
 }
 
 // Comparing a row at a time gives the same answer as comparing by key.
-pub proof fn matching_is_exact(save: AreaBytes, slots: Slots) {
-  require is_whole(save), slots.is_sound(), slots.has_counts()
+pub proof fn matching_is_exact(save: AreaBytes, contents: Contents) {
+  require is_whole(save), contents.is_sound(), contents.has_counts()
 
-  claim matches(save, slots) == (is_save_of(save, slots) and has_watch_of(save, slots))
+  claim matches(save, contents) == (is_save_of(save, contents) and has_watch_of(save, contents))
 
   prove every key: u16 { is_looked_up(save, key, capacity) } by { looks_up(save, key, capacity) }
-  prove every slot, key in slots.keys {
-    slots.is_vacant(slot) or slots.stored(key) == slots.counters.get(slot)
+  prove every slot, key in contents.keys {
+    contents.is_vacant(slot) or contents.stored(key) == contents.counters.get(slot)
   }
 
-  if is_save_of(save, slots) and has_watch_of(save, slots) {
+  if is_save_of(save, contents) and has_watch_of(save, contents) {
     prove every at in 0..capacity {
       read_row(save, at).is_empty()
-        or any slot in 0..capacity { row_for(slots, slot) == read_row(save, at) }
+        or any slot in 0..capacity { row_for(contents, slot) == read_row(save, at) }
     } by {
       row = read_row(save, at)
-      prove row.is_empty() or slots.stored(row.label) == row.occurrences
-      if slots.keys.find(row.label) is some(slot) {
-        prove row.is_empty() or row_for(slots, slot) == row
+      prove row.is_empty() or contents.stored(row.label) == row.occurrences
+      if contents.keys.find(row.label) is some(slot) {
+        prove row.is_empty() or row_for(contents, slot) == row
       }
     }
 
     prove every slot in 0..capacity {
-      row_for(slots, slot).is_empty()
-        or any at in 0..capacity { read_row(save, at) == row_for(slots, slot) }
+      row_for(contents, slot).is_empty()
+        or any at in 0..capacity { read_row(save, at) == row_for(contents, slot) }
     } by {
-      looks_up(save, slots.keys[slot], capacity)
+      looks_up(save, contents.keys[slot], capacity)
     }
 
-    prove matches(save, slots)
+    prove matches(save, contents)
   }
 }
 
@@ -112,19 +112,19 @@ spec fn Row.level_in(self, subsystem: Subsystem) -> Int {
   if @share(subsystem) > 0 { level_of(@label) } else { 0 }
 }
 
-spec fn Overall.describes(self, subsystem: Subsystem, slots: Slots) -> Bool {
-  @count == slots.capped_sum(subsystem)
+spec fn Overall.describes(self, subsystem: Subsystem, contents: Contents) -> Bool {
+  @count == contents.capped_sum(subsystem)
     and 0 <= @level <= 3
-    and every level in 1..=3 { slots.reaches(subsystem, level) == (@level >= level) }
+    and every level in 1..=3 { contents.reaches(subsystem, level) == (@level >= level) }
 }
 
-proof fn sums_up_table(held: Overall, subsystem: Subsystem, slots: Slots) {
-  require slots.is_sound(), held.sums_up(subsystem, capacity, at => row_for(slots, at))
+proof fn sums_up_contents(held: Overall, subsystem: Subsystem, contents: Contents) {
+  require contents.is_sound(), held.sums_up(subsystem, capacity, at => row_for(contents, at))
 
-  claim held.describes(subsystem, slots)
+  claim held.describes(subsystem, contents)
 
-  counts_rows(slots, subsystem, capacity)
-  finds_worst(slots, subsystem, at => row_for(slots, at))
+  counts_rows(contents, subsystem, capacity)
+  finds_worst(contents, subsystem, at => row_for(contents, at))
 }
 
 proof fn sums_up_save(saved: Overall, subsystem: Subsystem, save: AreaBytes) {
@@ -142,46 +142,49 @@ proof fn sums_up_save(saved: Overall, subsystem: Subsystem, save: AreaBytes) {
 }
 
 // Going by the rows gives the same worst level as going by the keys.
-proof fn finds_worst(slots: Slots, subsystem: Subsystem, row_at: pure fn(RowIndex) -> Row) {
-  require every at in 0..capacity { row_at(at).is_empty() or slots.has_counted(row_at(at).label) }
+proof fn finds_worst(contents: Contents, subsystem: Subsystem, row_at: pure fn(RowIndex) -> Row) {
+  require every at in 0..capacity {
+    row_at(at).is_empty() or contents.has_counted(row_at(at).label)
+  }
+
   require every key: u16 {
-    if slots.has_counted(key) {
+    if contents.has_counted(key) {
       any at in 0..capacity { row_at(at).is_for(key) }
     }
   }
 
   claim every level in 1..=3 {
-    slots.has_entry_reaching(subsystem, level)
+    contents.has_entry_reaching(subsystem, level)
       == (level_before(subsystem, capacity, row_at) >= level)
   }
 }
 
-proof fn counts_rows(slots: Slots, subsystem: Subsystem, end: RowIndex) {
+proof fn counts_rows(contents: Contents, subsystem: Subsystem, end: RowIndex) {
   require end <= capacity
   decreases end
 
-  claim count_before(subsystem, end, at => row_for(slots, at))
-    == range_list(0, end).sum(slot => share(slots.keys, slots.counters.counts, slot, subsystem))
+  claim count_before(subsystem, end, at => row_for(contents, at)) == range_list(0, end)
+    .sum(slot => share(contents.keys, contents.counters.counts, slot, subsystem))
 
-  if end > 0 { counts_rows(slots, subsystem, end - 1) }
+  if end > 0 { counts_rows(contents, subsystem, end - 1) }
 }
 
-proof fn keeps_up_with_own_rows(save: AreaBytes, slots: Slots) {
-  require is_whole(save), slots.is_sound()
-  require every at in 0..row_count { read_row(save, at) == row_for(slots, at) }
+proof fn keeps_up_with_own_rows(save: AreaBytes, contents: Contents) {
+  require is_whole(save), contents.is_sound()
+  require every at in 0..row_count { read_row(save, at) == row_for(contents, at) }
 
-  claim not slots.is_behind(decode(save))
+  claim not contents.is_behind(decode(save))
 
-  prove every subsystem: Subsystem { slots.keeps_up_in(subsystem, decode(save)) } by {
+  prove every subsystem: Subsystem { contents.keeps_up_in(subsystem, decode(save)) } by {
     prove every end in 0..=capacity {
       count_before(subsystem, end, at => read_row(save, at))
-          == count_before(subsystem, end, at => row_for(slots, at))
+          == count_before(subsystem, end, at => row_for(contents, at))
         and level_before(subsystem, end, at => read_row(save, at))
-          == level_before(subsystem, end, at => row_for(slots, at))
+          == level_before(subsystem, end, at => row_for(contents, at))
     }
 
     both = overall(subsystem, at => read_row(save, at))
     sums_up_save(both, subsystem, save)
-    sums_up_table(both, subsystem, slots)
+    sums_up_contents(both, subsystem, contents)
   }
 }

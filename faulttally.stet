@@ -317,7 +317,7 @@ export fn Tally.remove(edit self, fault: Fault, phase: Phase) -> Occurrences? fa
 
   prove not @contents.is_behind(old @contents) by {
     prove occurrences.count == 0
-      or @contents.totals.reaches(fault.subsystem, Int(fault.severity) + 1)
+      or @contents.totals.reaches(fault.subsystem, fault.severity.level())
     keeps_severities(old @contents, @contents, fault, phase)
     keeps_up(self, old self)
   }
@@ -584,7 +584,7 @@ inline fn Tally.add(edit self, fault: Fault, phase: Phase, occurrences: Occurren
     proof eviction_takes_in(old self, self, held, key, occurrences)
     proof eviction_keeps_entries(old @contents, emptied, @contents, weakest)
     prove held.occurrences.count == 0
-      or @contents.totals.reaches(held.fault.subsystem, Int(held.fault.severity) + 1)
+      or @contents.totals.reaches(held.fault.subsystem, held.fault.severity.level())
     proof keeps_severities(old @contents, @contents, held.fault, held.phase)
     :replaced(held)
   } catch damage {

@@ -35,6 +35,12 @@ const empty_row = Row { label: 0, occurrences: Occurrences { count: 0, first: 0,
 
 fn Row.is_empty(self) -> Bool { @occurrences.count == 0 }
 
+// What one of the totals' rows holds.
+fn Row.total(self) -> Total? {
+  if @is_empty() { return none }
+  Total { occurrences: @occurrences, worst: try Severity.all.get(@label) }
+}
+
 // Makes a save that begins and ends with `stamp`.
 pub fn encode(contents: Contents, number: u32, stamp: u8) -> AreaBytes {
   claim result[0] == stamp and result[last_at] == stamp and number_of(result) == number
@@ -167,9 +173,9 @@ data Overall { count: u16, level: Int }
 fn overall(subsystem: Subsystem, row_at: pure fn(RowIndex) -> Row) -> Overall {
   claim result.sums_up(subsystem, capacity, row_at)
 
-  total = row_at(capacity + Int(subsystem))
-  var count = total.occurrences.count
-  var level = if total.is_empty() { 0 } else { Int(total.label) + 1 }
+  total = row_at(capacity + Int(subsystem)).total()
+  var count = total?.occurrences.count else 0
+  var level = total?.worst.level() else 0
   for at in 0..capacity {
     invariant Overall { count, level }.sums_up(subsystem, at, row_at)
 
@@ -183,9 +189,7 @@ fn overall(subsystem: Subsystem, row_at: pure fn(RowIndex) -> Row) -> Overall {
 }
 
 fn total_in(save: AreaBytes, subsystem: Subsystem) -> Total? {
-  row = read_row(save, capacity + Int(subsystem))
-  if row.is_empty() { return none }
-  Total { occurrences: row.occurrences, worst: try Severity.all.get(row.label) }
+  read_row(save, capacity + Int(subsystem)).total()
 }
 
 fn row_for(contents: Contents, at: RowIndex) -> Row {

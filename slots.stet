@@ -422,7 +422,7 @@ pub spec fn Contents.has_counts(self) -> Bool {
   }
 }
 
-// Whether every slot has an entry of this severity or worse. Levels count from 1.
+// Whether every slot has an entry at this level or worse.
 pub spec fn Contents.is_full_of(self, level: Int) -> Bool {
   level > 0 and every key in @keys { level_of(key) >= level }
 }

@@ -57,14 +57,14 @@ pub spec fn Totals.is_empty(self) -> Bool {
   every subsystem: Subsystem { @get(subsystem) is none }
 }
 
-// Whether a subsystem's total has a fault of this severity or worse. Levels count from 1.
+// Whether a subsystem's total has a fault at this level or worse.
 pub spec fn Totals.reaches(self, subsystem: Subsystem, level: Int) -> Bool {
-  @get(subsystem) is some(total) and Int(total.worst) + 1 >= level
+  @get(subsystem) is some(total) and total.worst.level() >= level
 }
 
 pub spec fn Totals.has_severities_of(self, other: Totals) -> Bool {
   every subsystem: Subsystem {
-    if other.get(subsystem) is some(total) { @reaches(subsystem, Int(total.worst) + 1) }
+    if other.get(subsystem) is some(total) { @reaches(subsystem, total.worst.level()) }
   }
 }
 

@@ -28,7 +28,7 @@ pub spec fn Contents.capped_sum(self, subsystem: Subsystem) -> Int {
   min(@count_for(subsystem) + @totals.counters.counts[Int(subsystem)], 65_535)
 }
 
-// Whether a subsystem has counted a fault of this severity or worse. Levels count from 1.
+// Whether a subsystem has counted a fault at this level or worse.
 pub spec fn Contents.reaches(self, subsystem: Subsystem, level: Int) -> Bool {
   @totals.reaches(subsystem, level) or @has_entry_reaching(subsystem, level)
 }

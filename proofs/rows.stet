@@ -77,12 +77,9 @@ spec fn Overall.sums_up(
   end: Int,
   row_at: pure fn(RowIndex) -> Row,
 ) -> Bool {
-  total = row_at(capacity + Int(subsystem))
-  @count == min(total.occurrences.count + count_before(subsystem, end, row_at), 65_535)
-    and @level == max(
-      if total.is_empty() { 0 } else { total.label + 1 },
-      level_before(subsystem, end, row_at),
-    )
+  total = row_at(capacity + Int(subsystem)).total()
+  @count == min((total?.occurrences.count else 0) + count_before(subsystem, end, row_at), 65_535)
+    and @level == max(total?.worst.level() else 0, level_before(subsystem, end, row_at))
 }
 
 // How many of a subsystem's occurrences are in the entries' rows before `end`.

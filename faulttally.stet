@@ -572,7 +572,7 @@ inline fn Tally.add(edit self, fault: Fault, phase: Phase, occurrences: Occurren
 
     held = @entry_in(weakest) else fail Damage { flaw: :bad_key, slot: weakest }
     if not @gives_way(held, fault, phase) {
-      @contents.totals.add(fault, occurrences)
+      @contents.totals.add(fault.subsystem, fault.severity, occurrences)
       return :folded
     }
 
@@ -589,7 +589,7 @@ inline fn Tally.add(edit self, fault: Fault, phase: Phase, occurrences: Occurren
     :replaced(held)
   } catch damage {
     // A total needs no links, so it can take what a damaged table can't.
-    @contents.totals.add(fault, occurrences)
+    @contents.totals.add(fault.subsystem, fault.severity, occurrences)
     fail damage
   }
 }
@@ -619,7 +619,7 @@ fn Tally.fold(edit self, fault: Fault, place: Place) -> Slot fails Damage {
 
   occurrences = @contents.counters.get(place.slot)
   freed = @contents.remove(place)
-  @contents.totals.add(fault, occurrences)
+  @contents.totals.add(fault.subsystem, fault.severity, occurrences)
   freed
 }
 
@@ -656,7 +656,7 @@ spec fn Tally.finds_entries_of(self, before: Tally, except: Fault, except_phase:
 
 // Whether a fault's occurrences have gone into its subsystem's total, and no other has changed.
 spec fn Tally.has_folded(self, before: Tally, fault: Fault, occurrences: Occurrences) -> Bool {
-  has_absorbed(@total(fault.subsystem), before.total(fault.subsystem), fault, occurrences)
+  has_absorbed(@total(fault.subsystem), before.total(fault.subsystem), fault.severity, occurrences)
     and every other: Subsystem {
       other == fault.subsystem or @total(other) == before.total(other)
     }

@@ -59,7 +59,9 @@ fn Tally.combine_totals(edit self, waiting: Contents) {
         == min((old self).total_count(at) + if at < done { count } else { 0 }, 65_535)
     }
 
-    if waiting.totals.get(subsystem) is some(total) { @contents.totals.combine(subsystem, total) }
+    if waiting.totals.get(subsystem) is some(total) {
+      @contents.totals.add(subsystem, total.worst, total.occurrences)
+    }
   }
 }
 

@@ -125,7 +125,9 @@ pub fn decode(save: AreaBytes) -> Contents {
       contents.totals.get(other) == if Int(other) < at { total_in(save, other) } else { none }
     }
 
-    if total_in(save, subsystem) is some(total) { contents.totals.combine(subsystem, total) }
+    if total_in(save, subsystem) is some(total) {
+      contents.totals.add(subsystem, total.worst, total.occurrences)
+    }
   }
 
   contents.watch = watch_in(save)

@@ -10,7 +10,7 @@ fn sample() -> Contents {
   var contents = Contents.new()
   contents.insert(stall, Occurrences { count: 3, first: 1200, last: 2000 }, 0)
   flood = Occurrences { count: 65_535, first: 5, last: 0xffff_fffe }
-  contents.totals.combine(:water, Total { occurrences: flood, worst: :critical })
+  contents.totals.add(:water, :critical, flood)
   contents
 }
 
@@ -109,6 +109,6 @@ test "a save doesn't match contents that differ in any one field" {
 
 test "a lesser fault that a saturated total doesn't show leaves its save matching" {
   var changed = sample()
-  changed.totals.combine(:water, Total { occurrences: once(9), worst: :minor })
+  changed.totals.add(:water, :minor, once(9))
   expect matches(encode(sample(), 7, 1), changed)
 }

@@ -1,7 +1,7 @@
 // A total for each subsystem, of the occurrences that no entry holds.
 
 import ./counters { Counters, Occurrences, is_sum }
-import ./fault { Fault, Severity, Subsystem }
+import ./fault { Severity, Subsystem }
 
 const subsystem_count = Subsystem.all.size
 
@@ -17,26 +17,19 @@ pub fn Totals.new() -> Totals {
   Totals { counters: Counters.new(), severities: [0; subsystem_count] }
 }
 
-pub fn Totals.add(edit self, fault: Fault, occurrences: Occurrences) {
+// Takes in some occurrences, of which the most serious was `worst`.
+pub fn Totals.add(edit self, subsystem: Subsystem, worst: Severity, occurrences: Occurrences) {
   claim if (old self).is_intact() and occurrences.count > 0 {
-    @is_intact()
-      and has_absorbed(@get(fault.subsystem), (old self).get(fault.subsystem), fault, occurrences)
+    @is_intact() and has_absorbed(@get(subsystem), (old self).get(subsystem), worst, occurrences)
   }
 
-  claim every other: Subsystem {
-    other == fault.subsystem or @get(other) == (old self).get(other)
-  }
+  claim every other: Subsystem { other == subsystem or @get(other) == (old self).get(other) }
 
   claim @has_severities_of(old self)
 
-  at = Int(fault.subsystem)
+  at = Int(subsystem)
   @counters.add(at, occurrences)
-  @severities[at] |= bit_for(fault.severity)
-}
-
-// Takes in another total of the same subsystem.
-pub fn Totals.combine(edit self, subsystem: Subsystem, more: Total) {
-  @add(Fault { subsystem, code: 0, severity: more.worst }, more.occurrences)
+  @severities[at] |= bit_for(worst)
 }
 
 pub fn Totals.get(self, subsystem: Subsystem) -> Total? {
@@ -73,9 +66,14 @@ pub spec fn Totals.is_intact(self) -> Bool {
   every at in 0..subsystem_count { @counters.counts[at] > 0 or @severities[at] == 0 }
 }
 
-// Whether `after` is the total `before`, with a fault's occurrences and its severity taken in.
-pub spec fn has_absorbed(after: Total?, before: Total?, fault: Fault, more: Occurrences) -> Bool {
+// Whether `after` is the total `before`, with more occurrences and their severity taken in.
+pub spec fn has_absorbed(
+  after: Total?,
+  before: Total?,
+  worst: Severity,
+  more: Occurrences,
+) -> Bool {
   after is some(total)
     and is_sum(total.occurrences, before?.occurrences, more)
-    and Int(total.worst) == max(Int(before?.worst else :minor), Int(fault.severity))
+    and Int(total.worst) == max(Int(before?.worst else :minor), Int(worst))
 }

@@ -1,7 +1,7 @@
 // The firmware's two lasting areas: which has the newest save, and where the next one goes.
 
-import ./saves { AreaBytes, decode, encode, is_ahead_of, is_whole, last_at, matches, number_of }
 import ./contents { Contents }
+import ./saves { AreaBytes, decode, encode, is_behind_save, is_whole, last_at, matches, number_of }
 
 pub type Area = a | b
 
@@ -64,7 +64,7 @@ pub fn next_save(contents: Contents, a: AreaBytes, b: AreaBytes) -> Save? fails 
 fn save_to(area: Area, target: AreaBytes, kept: AreaBytes, contents: Contents) -> Save?
     fails OutOfTurn {
   if is_whole(kept) {
-    if is_ahead_of(kept, contents) { fail :behind }
+    if is_behind_save(contents, kept) { fail :behind }
     if matches(kept, contents) { return none }
   }
 

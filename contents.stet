@@ -52,3 +52,8 @@ pub fn Contents.mark_restored(edit self) { @restored_bits = 0xff }
 pub fn Contents.has_watch(self) -> Bool { level_of(@watch) > 0 }
 
 pub fn Contents.is_watched(self, key: u16) -> Bool { @has_watch() and key == @watch }
+
+// All of a subsystem's occurrences, in its entries and in its total.
+pub spec fn Contents.sum_for(self, subsystem: Subsystem) -> Int {
+  @count_in_entries(subsystem) + @totals.counters.counts[Int(subsystem)]
+}

@@ -16,10 +16,10 @@ must terminate
 part restoring, proofs/keeping_up, proofs/merging
 
 import ./areas { newest, newest_save, next_save, state_of }
+import ./contents { Contents, Place, no_watch, vacant }
 import ./counters { is_sum, once, together }
 import ./fault as faults { level_of, pack, unpack }
 import ./saves { decode, has_watch_of, is_save_of, is_whole }
-import ./contents { Contents, Place, no_watch, vacant }
 import ./totals { has_absorbed }
 
 // How many entries a tally holds.
@@ -253,7 +253,8 @@ export fn Tally.record(edit self, fault: Fault, phase: Phase, time: u32) -> Outc
   // the call fails.
   claim every subsystem: Subsystem {
     if @is_exact(subsystem) {
-      @count_for(subsystem) == (old self).count_for(subsystem) + Int(subsystem == fault.subsystem)
+      @contents.sum_for(subsystem)
+        == (old self).contents.sum_for(subsystem) + Int(subsystem == fault.subsystem)
     }
   }
 
@@ -301,7 +302,9 @@ export fn Tally.remove(edit self, fault: Fault, phase: Phase) -> Occurrences? fa
 
   // No occurrence is lost.
   claim every subsystem: Subsystem {
-    if @is_exact(subsystem) { @count_for(subsystem) == (old self).count_for(subsystem) }
+    if @is_exact(subsystem) {
+      @contents.sum_for(subsystem) == (old self).contents.sum_for(subsystem)
+    }
   }
 
   claim @totals_only_grew(old self)
@@ -543,13 +546,13 @@ inline fn Tally.add(edit self, fault: Fault, phase: Phase, occurrences: Occurren
   // These are what a restore needs. The rest are on `record`.
   claim if (old self).check() succeeds { @contents.has_severities_of(old @contents) }
   claim if (old self).check() succeeds {
-    succeeds and @check() succeeds and @has_taken(old self, pack(fault, phase), occurrences)
+    succeeds and @check() succeeds and @has_taken_in(old self, pack(fault, phase), occurrences)
   }
 
   claim every subsystem: Subsystem {
     if @is_exact(subsystem) {
-      @count_for(subsystem)
-        == (old self).count_for(subsystem)
+      @contents.sum_for(subsystem)
+        == (old self).contents.sum_for(subsystem)
           + if subsystem == fault.subsystem { Int(occurrences.count) } else { 0 }
     }
   }
@@ -734,11 +737,6 @@ proof fn eviction_keeps_entries(
   }
 
   claim after.has_entries_of(before, evicted)
-}
-
-// All of a subsystem's occurrences, in its entries and in its total.
-spec fn Tally.count_for(self, subsystem: Subsystem) -> Int {
-  @contents.count_for(subsystem) + @contents.totals.counters.counts[Int(subsystem)]
 }
 
 // Whether none of a subsystem's counters has reached its maximum.

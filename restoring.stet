@@ -40,7 +40,7 @@ fn Tally.start_from(edit self, save: AreaBytes) fails Damage {
   }
 
   proof contents.counts_nothing(waiting)
-  prove every subsystem: Subsystem { start_up.count_for(subsystem) >= 0 }
+  prove every subsystem: Subsystem { start_up.count_in_entries(subsystem) >= 0 }
   proof keeps_up(self, saved)
 }
 
@@ -94,7 +94,7 @@ fn Tally.take_in(edit self, edit waiting: Contents, slot: Slot) fails Damage {
   claim if key == vacant {
     self == old self
   } else {
-    @has_taken(old self, key, waiting.counters.get(slot))
+    @has_taken_in(old self, key, waiting.counters.get(slot))
   }
 
   claim keeps_counts(old self, old waiting, self, waiting)
@@ -136,7 +136,8 @@ spec fn Tally.has_merged(self, saved: Tally, start_up: Tally) -> Bool {
     and @totals_only_grew(start_up)
     and every subsystem: Subsystem {
       if @is_exact(subsystem) {
-        @count_for(subsystem) == saved.count_for(subsystem) + start_up.count_for(subsystem)
+        @contents.sum_for(subsystem)
+          == saved.contents.sum_for(subsystem) + start_up.contents.sum_for(subsystem)
       }
     }
 }

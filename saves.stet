@@ -5,9 +5,9 @@ part proofs/rows
 
 import crc
 import ./checksum { checksum }
+import ./contents { Contents, capacity, share }
 import ./counters { Occurrences }
 import ./fault { Severity, Subsystem, level_of, subsystem_of, unpack }
-import ./contents { Contents, capacity, share }
 import ./totals { Total }
 
 // How many bytes each lasting area has.
@@ -101,7 +101,8 @@ pub fn decode(save: AreaBytes) -> Contents {
   claim result.is_sound() and result.has_counts() and result.totals.is_intact()
   claim is_save_of(save, result) and result.watch == watch_in(save)
   claim every subsystem: Subsystem {
-    result.count_for(subsystem) == count_before(subsystem, capacity, at => read_row(save, at))
+    result.count_in_entries(subsystem)
+      == count_before(subsystem, capacity, at => read_row(save, at))
   }
 
   var contents = Contents.new()
@@ -110,7 +111,8 @@ pub fn decode(save: AreaBytes) -> Contents {
     invariant contents.is_sound() and contents.vacancies() >= capacity - at
     invariant every key: u16 { contents.stored(key) == entry_before(save, key, at) }
     invariant every subsystem: Subsystem {
-      contents.count_for(subsystem) == count_before(subsystem, at, done => read_row(save, done))
+      contents.count_in_entries(subsystem)
+        == count_before(subsystem, at, done => read_row(save, done))
     }
 
     row = read_row(save, at)
@@ -147,9 +149,9 @@ pub fn matches(save: AreaBytes, contents: Contents) -> Bool {
     }
 }
 
-// Whether a save has a higher count or a worse severity than a tally, in any subsystem. It goes by
-// the rows, since decoding them would put another 512 bytes on the stack.
-pub fn is_ahead_of(save: AreaBytes, contents: Contents) -> Bool {
+// Whether a tally is behind a save, which then has a higher count or a worse severity in some
+// subsystem. It goes by the rows, since decoding them would put another 512 bytes on the stack.
+pub fn is_behind_save(contents: Contents, save: AreaBytes) -> Bool {
   proved require is_whole(save)
 
   claim if contents.is_sound() { result == contents.is_behind(decode(save)) }

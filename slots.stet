@@ -139,8 +139,8 @@ pub fn Contents.insert(edit self, key: u16, occurrences: Occurrences, spare: Slo
   proved require @is_sound() and @is_vacant(spare)
 
   claim every subsystem: Subsystem {
-    @count_for(subsystem)
-      == (old self).count_for(subsystem)
+    @count_in_entries(subsystem)
+      == (old self).count_in_entries(subsystem)
         + if is_key_of(key, subsystem) { Int(occurrences.count) } else { 0 }
   } by {
     one_slot_changed(
@@ -198,8 +198,8 @@ pub fn Contents.remove(edit self, place: Place) -> Slot fails Damage {
 
   claim if succeeds {
     every subsystem: Subsystem {
-      @count_for(subsystem)
-        == (old self).count_for(subsystem) - (old self).share_of(place.slot, subsystem)
+      @count_in_entries(subsystem)
+        == (old self).count_in_entries(subsystem) - (old self).share_of(place.slot, subsystem)
     }
   }
 
@@ -345,7 +345,9 @@ fn Contents.link_after(edit self, home: Slot, slot: Slot) {
 fn Contents.move_entry(edit self, from: Slot, to: Slot) {
   proved require @is_vacant(to)
 
-  claim every subsystem: Subsystem { @count_for(subsystem) == (old self).count_for(subsystem) }
+  claim every subsystem: Subsystem {
+    @count_in_entries(subsystem) == (old self).count_in_entries(subsystem)
+  }
 
   @keys[to] = @keys[from]
   @counters.set(to, @counters.get(from))
@@ -442,8 +444,7 @@ pub spec fn Contents.has_entries_of(self, before: Contents, except: Int) -> Bool
   }
 }
 
-// How many of a subsystem's occurrences are counted in entries.
-pub spec fn Contents.count_for(self, subsystem: Subsystem) -> Int {
+pub spec fn Contents.count_in_entries(self, subsystem: Subsystem) -> Int {
   sum_of_shares(@keys, @counters.counts, subsystem)
 }
 
@@ -460,7 +461,7 @@ spec fn sum_of_shares(keys: [u16], counts: [u16], subsystem: Subsystem) -> Int {
   range_list(0, keys.size).sum(slot => share(keys, counts, slot, subsystem))
 }
 
-// A write to one slot changes a subsystem's count by just that slot's share.
+// A write to one slot changes a subsystem's count in entries by just that slot's share.
 pub proof fn one_slot_changed(before: Contents, after: Contents, changed: Slot) {
   require every slot in 0..capacity {
     slot == changed
@@ -469,7 +470,7 @@ pub proof fn one_slot_changed(before: Contents, after: Contents, changed: Slot) 
   }
 
   claim every subsystem: Subsystem {
-    after.count_for(subsystem) - before.count_for(subsystem)
+    after.count_in_entries(subsystem) - before.count_in_entries(subsystem)
       == after.share_of(changed, subsystem) - before.share_of(changed, subsystem)
   } by {
     sum_differs_at(
@@ -485,5 +486,5 @@ pub proof fn counts_nothing(empty: Contents) {
   require empty.vacancies() >= capacity
 
   claim every slot in 0..capacity { empty.is_vacant(slot) }
-  claim every subsystem: Subsystem { empty.count_for(subsystem) == 0 }
+  claim every subsystem: Subsystem { empty.count_in_entries(subsystem) == 0 }
 }

@@ -23,9 +23,9 @@ pub spec fn Contents.has_severities_of(self, other: Contents) -> Bool {
   }
 }
 
-// The counts of a subsystem's entries and total, added up as one counter would.
+// A subsystem's sum, as one counter would hold it.
 pub spec fn Contents.capped_sum(self, subsystem: Subsystem) -> Int {
-  min(@count_for(subsystem) + @totals.counters.counts[Int(subsystem)], 65_535)
+  min(@sum_for(subsystem), 65_535)
 }
 
 // Whether a subsystem has counted a fault at this level or worse.
@@ -57,8 +57,8 @@ pub proof fn ignores_mark(unmarked: Contents, marked: Contents, saved: Contents)
 }
 
 pub proof fn counts_each_share(contents: Contents, subsystem: Subsystem) {
-  claim contents.count_for(subsystem) >= 0
+  claim contents.count_in_entries(subsystem) >= 0
   claim every slot in 0..capacity {
-    contents.count_for(subsystem) >= contents.share_of(slot, subsystem)
+    contents.count_in_entries(subsystem) >= contents.share_of(slot, subsystem)
   }
 }

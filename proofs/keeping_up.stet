@@ -6,7 +6,9 @@ part of faulttally
 proof fn keeps_up(after: Tally, before: Tally) {
   require after.contents.has_severities_of(before.contents)
   require every subsystem: Subsystem {
-    if after.is_exact(subsystem) { after.count_for(subsystem) >= before.count_for(subsystem) }
+    if after.is_exact(subsystem) {
+      after.contents.sum_for(subsystem) >= before.contents.sum_for(subsystem)
+    }
   }
 
   claim not after.contents.is_behind(before.contents)

@@ -4,7 +4,7 @@
 part of faulttally
 
 // Whether it's `before` with more occurrences of one key.
-spec fn Tally.has_taken(self, before: Tally, key: u16, more: Occurrences) -> Bool {
+spec fn Tally.has_taken_in(self, before: Tally, key: u16, more: Occurrences) -> Bool {
   opaque
   @totals_only_grew(before)
     and @contents.watch == before.contents.watch
@@ -66,8 +66,8 @@ spec fn keeps_counts(
   every subsystem: Subsystem {
     if after.is_exact(subsystem) {
       before.is_exact(subsystem)
-        and after.count_for(subsystem) + waiting.count_for(subsystem)
-          == before.count_for(subsystem) + was_waiting.count_for(subsystem)
+        and after.contents.sum_for(subsystem) + waiting.count_in_entries(subsystem)
+          == before.contents.sum_for(subsystem) + was_waiting.count_in_entries(subsystem)
     }
   }
 }
@@ -100,7 +100,7 @@ proof fn eviction_takes_in(
   require after.total_count(Int(evicted.fault.subsystem)) >= evicted.occurrences.count
   require if before.is_intact() and more.count > 0 { after.is_intact() }
 
-  claim after.has_taken(before, key, more)
+  claim after.has_taken_in(before, key, more)
 }
 
 // The newcomer fills the one slot that an eviction freed, and is as serious as what it replaced.
@@ -124,7 +124,7 @@ proof fn refilled(
 
 // A saturated counter never goes away, so a subsystem that has none now had none before.
 proof fn was_exact(before: Tally, after: Tally, key: u16, more: Occurrences) {
-  require before.contents.is_sound(), after.has_taken(before, key, more)
+  require before.contents.is_sound(), after.has_taken_in(before, key, more)
 
   claim every subsystem: Subsystem {
     if after.is_exact(subsystem) { before.is_exact(subsystem) }

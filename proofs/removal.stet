@@ -36,7 +36,7 @@ spec fn Contents.has_ready_home(self, slot: Slot, hole: Slot, rest: Slot?) -> Bo
 }
 
 // What holds partway through a pass, once `taken` has been cut from the waiting entries.
-spec fn Contents.has_taken(self, taken: Slot, hole: Slot, rest: Slot?) -> Bool {
+spec fn Contents.has_detached(self, taken: Slot, hole: Slot, rest: Slot?) -> Bool {
   @is_mending_apart_from(taken, hole, rest)
     and @is_alone(taken)
     and rest != taken
@@ -83,7 +83,7 @@ proof fn took_first(before: Contents, after: Contents, hole: Slot, taken: Slot, 
   require after.keys == before.keys, after.links == before.links.with_item_at(taken, 0)
   require (rest else -1) == next_of(before.links, taken)
 
-  claim after.has_taken(taken, hole, rest)
+  claim after.has_detached(taken, hole, rest)
   claim if rest is some(first) {
     distance_of(after.links, first) < distance_of(before.links, taken)
   }
@@ -95,7 +95,7 @@ proof fn took_first(before: Contents, after: Contents, hole: Slot, taken: Slot, 
 
 // Moving it into the hole, which is its home. The slot that it leaves is the new hole.
 proof fn moved_home(before: Contents, after: Contents, hole: Slot, taken: Slot, rest: Slot?) {
-  require before.has_taken(taken, hole, rest), home_of(before.keys[taken]) == hole
+  require before.has_detached(taken, hole, rest), home_of(before.keys[taken]) == hole
   require after.links == before.links
   require after.keys == before.keys.with_item_at(hole, before.keys[taken]).with_item_at(taken, 0)
 
@@ -108,7 +108,7 @@ proof fn moved_home(before: Contents, after: Contents, hole: Slot, taken: Slot, 
 proof fn relinked(before: Contents, after: Contents, hole: Slot, taken: Slot, rest: Slot?) {
   spec home = home_of(before.keys[taken])
 
-  require before.has_taken(taken, hole, rest), home != hole
+  require before.has_detached(taken, hole, rest), home != hole
   require after.keys == before.keys
   require after.links
     == before.links.with_item_at(taken, before.links[home]).with_item_at(home, u8(taken + 1))

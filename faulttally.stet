@@ -18,6 +18,7 @@ part restoring, proofs/keeping_up, proofs/merging
 import ./areas { newest, newest_save, next_save, state_of }
 import ./contents { Contents, Place, no_watch, vacant }
 import ./counters { is_sum, once, together }
+import ./eviction { gives_way }
 import ./fault as faults { level_of, pack, unpack }
 import ./saves { decode, has_watch_of, is_save_of, is_whole }
 import ./totals { has_absorbed }
@@ -540,7 +541,10 @@ inline fn Tally.add(edit self, fault: Fault, phase: Phase, occurrences: Occurren
       or @contents.has_entry(held, (old self).contents.counters.get(slot))
   }
 
-  claim if succeeds and result is :replaced(evicted) { (old self).gives_way(evicted, fault, phase) }
+  claim if succeeds and result is :replaced(evicted) {
+    gives_way(old @contents, pack(evicted.fault, evicted.phase), pack(fault, phase))
+  }
+
   claim if (old self).check() succeeds { @keeps_entry_flags(old self) }
 
   // These are what a restore needs. The rest are on `record`.
@@ -565,7 +569,7 @@ inline fn Tally.add(edit self, fault: Fault, phase: Phase, occurrences: Occurren
       return :counted
     }
 
-    weakest = @contents.weakest()
+    weakest = eviction.weakest(@contents)
     if @contents.is_vacant(weakest) {
       // In a damaged table, the slot may be part of a chain, or the search may have missed the key.
       @check()
@@ -574,7 +578,7 @@ inline fn Tally.add(edit self, fault: Fault, phase: Phase, occurrences: Occurren
     }
 
     held = @entry_in(weakest) else fail Damage { flaw: :bad_key, slot: weakest }
-    if not @gives_way(held, fault, phase) {
+    if not gives_way(@contents, @contents.keys[weakest], key) {
       @contents.totals.add(fault.subsystem, fault.severity, occurrences)
       return :folded
     }
@@ -595,25 +599,6 @@ inline fn Tally.add(edit self, fault: Fault, phase: Phase, occurrences: Occurren
     @contents.totals.add(fault.subsystem, fault.severity, occurrences)
     fail damage
   }
-}
-
-// Whether an entry is evicted for a new fault. A watch only decides between equals, so it never
-// costs a more serious entry.
-fn Tally.gives_way(self, held: Entry, fault: Fault, phase: Phase) -> Bool {
-  if held.fault.severity == fault.severity {
-    if @contents.is_watched(pack(fault, phase)) { return true }
-    if @contents.is_watched(pack(held.fault, held.phase)) { return false }
-  }
-
-  may_evict(fault.severity, held.fault.severity)
-}
-
-// Minor faults take turns, so that the table stays current. Among worse ones the earlier stays,
-// since it often explains those that follow.
-table may_evict(newcomer: Severity, held: Severity) -> Bool {
-  _         | :minor   => true
-  :critical | :serious => true
-  _         | _        => false
 }
 
 // Moves an entry's occurrences to its subsystem's total, and returns the slot that this frees.

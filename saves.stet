@@ -118,7 +118,7 @@ pub fn decode(save: AreaBytes) -> Contents {
     row = read_row(save, at)
     proof looks_up(save, row.label, at)
     if not row.is_empty() {
-      contents.insert(row.label, row.occurrences, contents.weakest())
+      contents.insert(row.label, row.occurrences, contents.first_vacant())
     }
   }
 

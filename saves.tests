@@ -75,7 +75,7 @@ test "a save in another format isn't whole" {
 
 fn with_keys(keys: [u16]) -> Contents {
   var contents = Contents.new()
-  for key in keys { contents.insert(key, once(key), contents.weakest()) }
+  for key in keys { contents.insert(key, once(key), contents.first_vacant()) }
   contents
 }
 

@@ -7,7 +7,7 @@
 
 part of contents
 
-const slot_bits = 5
+pub const slot_bits = 5
 
 // How many entries a tally holds. Each takes 13 bytes.
 export const capacity = 1 << slot_bits
@@ -98,40 +98,12 @@ pub fn Contents.place_of(self, slot: Slot) -> Place fails Damage {
   fail Damage { flaw: :unreachable, slot }
 }
 
-// The slot that's least worth keeping: a vacant one if there is one, or else the least serious
-// entry. Between equals it's one that isn't watched, then the one that has been quiet the longest,
-// and then the lowest key.
-pub fn Contents.weakest(self) -> Slot {
-  claim every key in @keys { level_of(@keys[result]) <= level_of(key) }
-  claim every slot, key in @keys {
-    level_of(key) > level_of(@keys[result])
-      or (Int(@is_watched(@keys[result])), @counters.lasts[result], @keys[result])
-        <= (Int(@is_watched(key)), @counters.lasts[slot], key)
-  }
+pub fn Contents.first_vacant(self) -> Slot {
+  proved require @vacancies() > 0
 
-  // With no watch, a scan that doesn't look for it takes a sixth off the time to fold a fault.
-  if @has_watch() { @lowest_ranked(heeds_watch: true) } else { @lowest_ranked(heeds_watch: false) }
-}
+  claim @is_vacant(result)
 
-inline fn Contents.lowest_ranked(self, heeds_watch: Bool) -> Slot {
-  proved require heeds_watch == @has_watch()
-
-  // Each slot's rank is one number that ends with the slot, so the scan needs no branches.
-  var lowest = Int.max_value()
-  for slot, key in @keys {
-    // The lowest rank so far is that of the slot at its bottom.
-    invariant every seen in 0..slot { lowest <= @rank_of(seen) }
-    invariant lowest == if slot == 0 { Int.max_value() } else { @rank_of(lowest % capacity) }
-
-    rank = (level_of(key) << 54)
-      + (Int(heeds_watch and key == @watch) << 53)
-      + (Int(@counters.lasts[slot]) << 21)
-      + (Int(key) << slot_bits)
-      + slot
-    lowest = min(lowest, rank)
-  }
-
-  lowest % capacity
+  @keys.find(vacant) else panic("there's a vacancy")
 }
 
 // Adds a key that isn't in the table. `spare` is a vacant slot, for when its home is taken.
@@ -401,14 +373,6 @@ pub spec fn Contents.is_place(self, place: Place) -> Bool {
   } else {
     home_of(@keys[place.slot]) == place.slot
   }
-}
-
-spec fn Contents.rank_of(self, slot: Slot) -> Int {
-  (level_of(@keys[slot]) << 54)
-    + (Int(@is_watched(@keys[slot])) << 53)
-    + (Int(@counters.lasts[slot]) << 21)
-    + (Int(@keys[slot]) << slot_bits)
-    + slot
 }
 
 // What's stored under a key, wherever that is, and whatever the links say.

@@ -10,7 +10,7 @@ fn occurrences_for(key: u16) -> Occurrences {
 fn Contents.add_with_home(edit self, home: Slot) -> u16 {
   var key = key_with_home(home, 0x4000)
   while @keys.has(key) { key = key_with_home(home, key + 1) }
-  @insert(key, occurrences_for(key), @keys.find(vacant) else panic("the table is full"))
+  @insert(key, occurrences_for(key), @first_vacant())
   key
 }
 

@@ -13,7 +13,7 @@ pub module
 must not panic
 must terminate
 
-part restoring, proofs/keeping_up, proofs/merging
+part restoring, proofs/folding, proofs/keeping_up, proofs/merging
 
 import ./areas { newest, newest_save, next_save, state_of }
 import ./contents { Contents, Place, no_watch, vacant }
@@ -327,7 +327,7 @@ export fn Tally.remove(edit self, fault: Fault, phase: Phase) -> Occurrences? fa
   }
 
   // Without this, the flags' proof needs the long search.
-  proof eviction_keeps_flags(old self, self, Entry { fault, phase, occurrences })
+  proof folding_keeps_flags(old self, self, Entry { fault, phase, occurrences })
   occurrences
 }
 
@@ -587,7 +587,7 @@ inline fn Tally.add(edit self, fault: Fault, phase: Phase, occurrences: Occurren
     spec emptied = @contents
     @contents.insert(key, occurrences, spare)
     proof refilled(old self, emptied, self, spare, key, weakest)
-    proof eviction_keeps_flags(old self, self, held)
+    proof folding_keeps_flags(old self, self, held)
     proof eviction_takes_in(old self, self, held, key, occurrences)
     proof eviction_keeps_entries(old @contents, emptied, @contents, weakest)
     prove held.occurrences.count == 0
@@ -689,41 +689,6 @@ spec fn is_flagged(counter: Occurrences?) -> Bool {
   counter is some(occurrences) and occurrences.count == 65_535 and occurrences.is_saturated()
 }
 
-// An eviction takes a flag from just one entry, and that goes to its total.
-proof fn eviction_keeps_flags(before: Tally, after: Tally, evicted: Entry) {
-  spec gone = pack(evicted.fault, evicted.phase)
-
-  require before.check() succeeds, after.check() succeeds
-  require before.contents.stored(gone) == evicted.occurrences, after.contents.stored(gone) is none
-  require every key: u16 {
-    key == gone
-      or before.contents.stored(key) is none
-      or after.contents.stored(key) == before.contents.stored(key)
-  }
-
-  require if is_flagged(evicted.occurrences) {
-    is_flagged(after.total(evicted.fault.subsystem)?.occurrences)
-  }
-
-  claim after.keeps_entry_flags(before)
-}
-
-// The newcomer takes a vacant slot, so it disturbs nothing that the removal kept.
-proof fn eviction_keeps_entries(
-  before: Contents,
-  emptied: Contents,
-  after: Contents,
-  evicted: Slot,
-) {
-  require emptied.has_entries_of(before, evicted)
-  require every slot, key in emptied.keys {
-    key == vacant
-      or (after.keys[slot] == key and after.counters.get(slot) == emptied.counters.get(slot))
-  }
-
-  claim after.has_entries_of(before, evicted)
-}
-
 // Whether none of a subsystem's counters has reached its maximum.
 spec fn Tally.is_exact(self, subsystem: Subsystem) -> Bool {
   @contents.totals.counters.counts[Int(subsystem)] < 65_535
@@ -734,5 +699,36 @@ spec fn Tally.is_exact(self, subsystem: Subsystem) -> Bool {
 spec fn Tally.totals_only_grew(self, before: Tally) -> Bool {
   every at, count in before.contents.totals.counters.counts {
     @contents.totals.counters.counts[at] >= count
+  }
+}
+
+// Whether it's `before` with more occurrences of one key.
+spec fn Tally.has_taken_in(self, before: Tally, key: u16, more: Occurrences) -> Bool {
+  opaque
+  @totals_only_grew(before)
+    and @contents.watch == before.contents.watch
+    and (if before.is_intact() and (more.count > 0 or before.contents.stored(key) is not none) {
+      @is_intact()
+    } else {
+      true
+    })
+    and @stays_full(before)
+    and if before.contents.stored(key) is some(earlier) {
+      @contents.totals == before.contents.totals
+        and (earlier.count == 0 or @contents.stored(key) == together(earlier, more))
+        and every other: u16 {
+          other == key or @contents.stored(other) == before.contents.stored(other)
+        }
+    } else {
+      @accounts_for(key, more) and every other: u16 {
+        other == key or @accounts_for(other, before.contents.stored(other))
+      }
+    }
+}
+
+// Whether a table that was full of entries at some level or worse still is.
+spec fn Tally.stays_full(self, before: Tally) -> Bool {
+  every level in 1..=3 {
+    if before.contents.is_full_of(level) { @contents.is_full_of(level) }
   }
 }

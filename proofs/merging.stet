@@ -3,30 +3,6 @@
 
 part of faulttally
 
-// Whether it's `before` with more occurrences of one key.
-spec fn Tally.has_taken_in(self, before: Tally, key: u16, more: Occurrences) -> Bool {
-  opaque
-  @totals_only_grew(before)
-    and @contents.watch == before.contents.watch
-    and (if before.is_intact() and (more.count > 0 or before.contents.stored(key) is not none) {
-      @is_intact()
-    } else {
-      true
-    })
-    and @stays_full(before)
-    and if before.contents.stored(key) is some(earlier) {
-      @contents.totals == before.contents.totals
-        and (earlier.count == 0 or @contents.stored(key) == together(earlier, more))
-        and every other: u16 {
-          other == key or @contents.stored(other) == before.contents.stored(other)
-        }
-    } else {
-      @accounts_for(key, more) and every other: u16 {
-        other == key or @accounts_for(other, before.contents.stored(other))
-      }
-    }
-}
-
 // Whether `waiting` is `whole` with some of its keys cleared.
 spec fn is_part_of(waiting: Contents, whole: Contents) -> Bool {
   waiting.counters == whole.counters and every slot in 0..capacity {
@@ -72,56 +48,6 @@ spec fn keeps_counts(
   }
 }
 
-// An eviction leaves the table full, and takes out nothing more serious than what stays.
-proof fn eviction_takes_in(
-  before: Tally,
-  after: Tally,
-  evicted: Entry,
-  key: u16,
-  more: Occurrences,
-) {
-  spec gone = pack(evicted.fault, evicted.phase)
-
-  require before.contents.stored(key) is none, before.contents.stored(gone) == evicted.occurrences
-  require every other: u16 {
-    after.contents.stored(other)
-      == if other == key {
-        more
-      } else if other == gone {
-        none
-      } else {
-        before.contents.stored(other)
-      }
-  }
-
-  require before.contents.is_full_of(level_of(gone)), after.stays_full(before)
-  require after.totals_only_grew(before), after.contents.watch == before.contents.watch
-  require if before.contents.is_watched(gone) { after.contents.is_full_of(level_of(gone) + 1) }
-  require after.total_count(Int(evicted.fault.subsystem)) >= evicted.occurrences.count
-  require if before.is_intact() and more.count > 0 { after.is_intact() }
-
-  claim after.has_taken_in(before, key, more)
-}
-
-// The newcomer fills the one slot that an eviction freed, and is as serious as what it replaced.
-proof fn refilled(
-  before: Tally,
-  emptied: Contents,
-  after: Tally,
-  spare: Slot,
-  key: u16,
-  weakest: Slot,
-) {
-  require after.contents.keys == emptied.keys.with_item_at(spare, key)
-  require every slot in 0..capacity {
-    slot == spare or any was in 0..capacity { before.contents.keys[was] == emptied.keys[slot] }
-  }
-
-  require level_of(key) >= level_of(before.contents.keys[weakest])
-
-  claim after.stays_full(before)
-}
-
 // A saturated counter never goes away, so a subsystem that has none now had none before.
 proof fn was_exact(before: Tally, after: Tally, key: u16, more: Occurrences) {
   require before.contents.is_sound(), after.has_taken_in(before, key, more)
@@ -132,11 +58,5 @@ proof fn was_exact(before: Tally, after: Tally, key: u16, more: Occurrences) {
 
   prove every slot, held in before.contents.keys {
     held == vacant or before.contents.stored(held) == before.contents.counters.get(slot)
-  }
-}
-
-spec fn Tally.stays_full(self, before: Tally) -> Bool {
-  every level in 1..=3 {
-    if before.contents.is_full_of(level) { @contents.is_full_of(level) }
   }
 }

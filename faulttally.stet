@@ -13,7 +13,7 @@ pub module
 must not panic
 must terminate
 
-part restoring, proofs/folding, proofs/keeping_up, proofs/merging
+part counting, restoring, specs, proofs/folding, proofs/keeping_up, proofs/merging
 
 import ./areas { newest, newest_save, next_save, state_of }
 import ./contents { Contents, Place, no_watch, vacant }
@@ -520,215 +520,9 @@ export fn Tally.save(self, a: AreaBytes, b: AreaBytes) -> Save? fails Damage | O
   next_save(@contents, a, b)
 }
 
-// Counts some occurrences of one combination, all in the same entry or total.
-inline fn Tally.add(edit self, fault: Fault, phase: Phase, occurrences: Occurrences) -> Outcome
-    fails Damage {
-  // These four keep `record`'s proofs short. No other key's entry changes, unless it's evicted.
-  claim if (old self).check() succeeds and succeeds {
-    every other: u16 {
-      if result is :replaced(evicted) and other == pack(evicted.fault, evicted.phase) {
-        (old self).contents.stored(other) == evicted.occurrences and @contents.stored(other) is none
-      } else {
-        other == pack(fault, phase) or @contents.stored(other) == (old self).contents.stored(other)
-      }
-    }
-  }
-
-  claim every slot, held in old @contents.keys {
-    held == vacant
-      or held == pack(fault, phase)
-      or (succeeds and result is :replaced(evicted) and held == pack(evicted.fault, evicted.phase))
-      or @contents.has_entry(held, (old self).contents.counters.get(slot))
-  }
-
-  claim if succeeds and result is :replaced(evicted) {
-    gives_way(old @contents, pack(evicted.fault, evicted.phase), pack(fault, phase))
-  }
-
-  claim if (old self).check() succeeds { @keeps_entry_flags(old self) }
-
-  // These are what a restore needs. The rest are on `record`.
-  claim if (old self).check() succeeds { @contents.has_severities_of(old @contents) }
-  claim if (old self).check() succeeds {
-    succeeds and @check() succeeds and @has_taken_in(old self, pack(fault, phase), occurrences)
-  }
-
-  claim every subsystem: Subsystem {
-    if @is_exact(subsystem) {
-      @contents.sum_for(subsystem)
-        == (old self).contents.sum_for(subsystem)
-          + if subsystem == fault.subsystem { Int(occurrences.count) } else { 0 }
-    }
-  }
-
-  key = pack(fault, phase)
-  {
-    if @contents.find(key) is some(place) {
-      @contents.counters.add(place.slot, occurrences)
-      proof contents.one_slot_changed(old @contents, @contents, place.slot)
-      return :counted
-    }
-
-    weakest = eviction.weakest(@contents)
-    if @contents.is_vacant(weakest) {
-      // In a damaged table, the slot may be part of a chain, or the search may have missed the key.
-      @check()
-      @contents.insert(key, occurrences, weakest)
-      return :added
-    }
-
-    held = @entry_in(weakest) else fail Damage { flaw: :bad_key, slot: weakest }
-    if not gives_way(@contents, @contents.keys[weakest], key) {
-      @contents.totals.add(fault.subsystem, fault.severity, occurrences)
-      return :folded
-    }
-
-    spare = @fold(held.fault, @contents.place_of(weakest))
-    spec emptied = @contents
-    @contents.insert(key, occurrences, spare)
-    proof refilled(old self, emptied, self, spare, key, weakest)
-    proof folding_keeps_flags(old self, self, held)
-    proof eviction_takes_in(old self, self, held, key, occurrences)
-    proof eviction_keeps_entries(old @contents, emptied, @contents, weakest)
-    prove held.occurrences.count == 0
-      or @contents.totals.reaches(held.fault.subsystem, held.fault.severity.level())
-    proof keeps_severities(old @contents, @contents, held.fault, held.phase)
-    :replaced(held)
-  } catch damage {
-    // A total needs no links, so it can take what a damaged table can't.
-    @contents.totals.add(fault.subsystem, fault.severity, occurrences)
-    fail damage
-  }
-}
-
-// Moves an entry's occurrences to its subsystem's total, and returns the slot that this frees.
-fn Tally.fold(edit self, fault: Fault, place: Place) -> Slot fails Damage {
-  proved require not @contents.is_vacant(place.slot) and @contents.is_place(place)
-
-  occurrences = @contents.counters.get(place.slot)
-  freed = @contents.remove(place)
-  @contents.totals.add(fault.subsystem, fault.severity, occurrences)
-  freed
-}
-
 fn Tally.entry_in(self, slot: Slot) -> Entry? {
   claim if result is some(entry) { pack(entry.fault, entry.phase) == @contents.keys[slot] }
 
   (fault, phase) = try unpack(@contents.keys[slot])
   Entry { fault, phase, occurrences: @contents.counters.get(slot) }
-}
-
-// Whether it passes its check, and its counters make sense, which the check doesn't look at.
-internal spec fn Tally.is_intact(self) -> Bool {
-  @check() succeeds and @contents.totals.is_intact() and @contents.has_counts()
-}
-
-internal spec fn Tally.is_saved_in(self, save: AreaBytes) -> Bool {
-  is_save_of(save, @contents) and has_watch_of(save, @contents)
-}
-
-spec fn Tally.is_watching(self, fault: Fault, phase: Phase) -> Bool {
-  claim result == (@watched() == Combination { fault, phase })
-
-  @contents.is_watched(pack(fault, phase))
-}
-
-// Whether `get` finds each entry that it found in `before`, with the same counts, apart from one.
-spec fn Tally.finds_entries_of(self, before: Tally, except: Fault, except_phase: Phase) -> Bool {
-  every fault: Fault, phase: Phase {
-    if (fault, phase) != (except, except_phase) and before.get(fault, phase) returns some(was) {
-      @get(fault, phase) returns some(now) and now == was
-    }
-  }
-}
-
-// Whether a fault's occurrences have gone into its subsystem's total, and no other has changed.
-spec fn Tally.has_folded(self, before: Tally, fault: Fault, occurrences: Occurrences) -> Bool {
-  has_absorbed(@total(fault.subsystem), before.total(fault.subsystem), fault.severity, occurrences)
-    and every other: Subsystem {
-      other == fault.subsystem or @total(other) == before.total(other)
-    }
-}
-
-// Whether any of the slots before `end` has an entry that last occurred at `time` or later.
-spec fn Tally.has_entry_since(self, time: u32, end: Int) -> Bool {
-  any slot in 0..capacity {
-    slot < end and @entry_in(slot) is some(entry) and entry.occurrences.last >= time
-  }
-}
-
-spec fn Tally.has_total_since(self, time: u32, end: Int) -> Bool {
-  any subsystem: Subsystem {
-    Int(subsystem) < end and @total(subsystem) is some(total) and total.occurrences.last >= time
-  }
-}
-
-spec fn Tally.has_totals_of(self, before: Tally) -> Bool {
-  every subsystem: Subsystem { @total(subsystem) == before.total(subsystem) }
-}
-
-spec fn Tally.keeps_total_flags(self, before: Tally) -> Bool {
-  every subsystem: Subsystem {
-    if is_flagged(before.total(subsystem)?.occurrences) {
-      is_flagged(@total(subsystem)?.occurrences)
-    }
-  }
-}
-
-// Whether each entry that was flagged still is, or else has gone, and its total is flagged.
-spec fn Tally.keeps_entry_flags(self, before: Tally) -> Bool {
-  opaque
-  every fault: Fault, phase: Phase {
-    if before.get(fault, phase) returns was and is_flagged(was) {
-      @get(fault, phase) returns now and is_flagged(now else @total(fault.subsystem)?.occurrences)
-    }
-  }
-}
-
-spec fn is_flagged(counter: Occurrences?) -> Bool {
-  counter is some(occurrences) and occurrences.count == 65_535 and occurrences.is_saturated()
-}
-
-// Whether none of a subsystem's counters has reached its maximum.
-spec fn Tally.is_exact(self, subsystem: Subsystem) -> Bool {
-  @contents.totals.counters.counts[Int(subsystem)] < 65_535
-    and every slot in 0..capacity { @contents.share_of(slot, subsystem) < 65_535 }
-}
-
-// If this holds, a total that was at its maximum is still there.
-spec fn Tally.totals_only_grew(self, before: Tally) -> Bool {
-  every at, count in before.contents.totals.counters.counts {
-    @contents.totals.counters.counts[at] >= count
-  }
-}
-
-// Whether it's `before` with more occurrences of one key.
-spec fn Tally.has_taken_in(self, before: Tally, key: u16, more: Occurrences) -> Bool {
-  opaque
-  @totals_only_grew(before)
-    and @contents.watch == before.contents.watch
-    and (if before.is_intact() and (more.count > 0 or before.contents.stored(key) is not none) {
-      @is_intact()
-    } else {
-      true
-    })
-    and @stays_full(before)
-    and if before.contents.stored(key) is some(earlier) {
-      @contents.totals == before.contents.totals
-        and (earlier.count == 0 or @contents.stored(key) == together(earlier, more))
-        and every other: u16 {
-          other == key or @contents.stored(other) == before.contents.stored(other)
-        }
-    } else {
-      @accounts_for(key, more) and every other: u16 {
-        other == key or @accounts_for(other, before.contents.stored(other))
-      }
-    }
-}
-
-// Whether a table that was full of entries at some level or worse still is.
-spec fn Tally.stays_full(self, before: Tally) -> Bool {
-  every level in 1..=3 {
-    if before.contents.is_full_of(level) { @contents.is_full_of(level) }
-  }
 }

@@ -13,6 +13,8 @@ pub module
 must not panic
 must terminate
 
+// This file has the public calls and their claims. counting.stet and restoring.stet do the work,
+// and specs.stet defines the terms that the claims use.
 part counting, restoring, specs, proofs/folding, proofs/keeping_up, proofs/merging
 
 import ./areas { newest, newest_save, next_save, state_of }
@@ -110,6 +112,9 @@ export fn Tally.record(edit self, fault: Fault, phase: Phase, time: u32) -> Outc
   spec is_watched = (old self).is_watching(fault, phase)
 
   claim if was_sound { succeeds }
+  claim never allocates
+
+  // 1. Every occurrence is counted.
 
   // The occurrence is added to its own entry, or starts one, unless it's folded.
   claim if was_sound and succeeds {
@@ -122,18 +127,6 @@ export fn Tally.record(edit self, fault: Fault, phase: Phase, time: u32) -> Outc
       }
   }
 
-  // Every other entry is found as it was, apart from one that's reported as evicted.
-  claim if was_sound and succeeds {
-    every other: Fault, other_phase: Phase {
-      before = (old self).get(other, other_phase)
-      if result is :replaced(evicted) and (evicted.fault, evicted.phase) == (other, other_phase) {
-        before == evicted.occurrences and @get(other, other_phase) is none
-      } else {
-        (other, other_phase) == (fault, phase) or @get(other, other_phase) == before
-      }
-    }
-  }
-
   // What's folded or evicted goes into its own subsystem's total, even one that's saturated.
   claim if (old self).is_intact() and succeeds {
     match result {
@@ -143,25 +136,27 @@ export fn Tally.record(edit self, fault: Fault, phase: Phase, time: u32) -> Outc
     }
   }
 
-  // A serious entry can still be found, unless the new fault is more serious still, or is as
-  // serious and watched.
-  claim if was_sound {
-    every other: Fault, other_phase: Phase {
-      if other.severity != :minor
-          and Int(other.severity) >= Int(fault.severity) + Int(is_watched)
-          and (old self).get(other, other_phase) is some(before) {
-        @get(other, other_phase) is some(after) and after.count >= before.count
-      }
+  // This occurrence is counted once, under its own subsystem, and no earlier one is lost, even if
+  // the call fails.
+  claim every subsystem: Subsystem {
+    if @is_exact(subsystem) {
+      @contents.sum_for(subsystem)
+        == (old self).contents.sum_for(subsystem) + Int(subsystem == fault.subsystem)
     }
   }
 
-  // No fault that's no more serious costs the watched entry, or any of its count.
-  claim if was_sound {
+  claim @totals_only_grew(old self)
+
+  // 2. No other entry is disturbed.
+
+  // Every other entry is found as it was, apart from one that's reported as evicted.
+  claim if was_sound and succeeds {
     every other: Fault, other_phase: Phase {
-      if (old self).is_watching(other, other_phase)
-          and Int(other.severity) >= Int(fault.severity)
-          and (old self).get(other, other_phase) is some(before) {
-        @get(other, other_phase) is some(after) and after.count >= before.count
+      before = (old self).get(other, other_phase)
+      if result is :replaced(evicted) and (evicted.fault, evicted.phase) == (other, other_phase) {
+        before == evicted.occurrences and @get(other, other_phase) is none
+      } else {
+        (other, other_phase) == (fault, phase) or @get(other, other_phase) == before
       }
     }
   }
@@ -177,49 +172,7 @@ export fn Tally.record(edit self, fault: Fault, phase: Phase, time: u32) -> Outc
     identical(@contents, Contents { ..old @contents, totals: @contents.totals })
   }
 
-  // A serious entry stays, with its counts, unless the new fault is more serious still, or is as
-  // serious and watched.
-  claim every slot, held in old @contents.keys {
-    if held != pack(fault, phase)
-        and unpack(held) is some((other, _))
-        and other.severity != :minor
-        and Int(other.severity) >= Int(fault.severity) + Int(is_watched) {
-      @contents.has_entry(held, (old self).contents.counters.get(slot))
-    }
-  }
-
-  // So does the watched entry, unless the new fault is more serious.
-  claim every slot, held in old @contents.keys {
-    if held != pack(fault, phase)
-        and unpack(held) is some((other, other_phase))
-        and (old self).is_watching(other, other_phase)
-        and Int(other.severity) >= Int(fault.severity) {
-      @contents.has_entry(held, (old self).contents.counters.get(slot))
-    }
-  }
-
-  // Whatever is watched, no entry is evicted for a less serious fault.
-  claim if succeeds and result is :replaced(evicted) {
-    Int(evicted.fault.severity) <= Int(fault.severity)
-  }
-
-  // The watched entry is the last of its severity to be evicted.
-  claim if was_sound
-      and succeeds
-      and result is :replaced(evicted)
-      and (old self).is_watching(evicted.fault, evicted.phase) {
-    every held in old @contents.keys {
-      held == pack(evicted.fault, evicted.phase)
-        or (unpack(held) is some((other, _)) and Int(other.severity) > Int(evicted.fault.severity))
-    }
-  }
-
-  // The watched fault goes without an entry only if the table is full of more serious ones.
-  claim if is_watched and succeeds and result is :folded {
-    every held in old @contents.keys {
-      unpack(held) is some((other, _)) and Int(other.severity) > Int(fault.severity)
-    }
-  }
+  // 3. The least serious entry makes room, if any does.
 
   // An entry is evicted only if no slot is vacant, and no entry is less serious.
   claim if succeeds and result is :replaced(evicted) {
@@ -250,17 +203,75 @@ export fn Tally.record(edit self, fault: Fault, phase: Phase, time: u32) -> Outc
     }
   }
 
-  // This occurrence is counted once, under its own subsystem, and no earlier one is lost, even if
-  // the call fails.
-  claim every subsystem: Subsystem {
-    if @is_exact(subsystem) {
-      @contents.sum_for(subsystem)
-        == (old self).contents.sum_for(subsystem) + Int(subsystem == fault.subsystem)
+  // 4. A serious fault is never evicted for a less serious one.
+
+  // Whatever is watched, no entry is evicted for a less serious fault.
+  claim if succeeds and result is :replaced(evicted) {
+    Int(evicted.fault.severity) <= Int(fault.severity)
+  }
+
+  // A serious entry can still be found, unless the new fault is more serious still, or is as
+  // serious and watched.
+  claim if was_sound {
+    every other: Fault, other_phase: Phase {
+      if other.severity != :minor
+          and Int(other.severity) >= Int(fault.severity) + Int(is_watched)
+          and (old self).get(other, other_phase) is some(before) {
+        @get(other, other_phase) is some(after) and after.count >= before.count
+      }
     }
   }
 
-  claim @totals_only_grew(old self)
-  claim never allocates
+  // Even in a damaged tally, such an entry stays stored, with its counts.
+  claim every slot, held in old @contents.keys {
+    if held != pack(fault, phase)
+        and unpack(held) is some((other, _))
+        and other.severity != :minor
+        and Int(other.severity) >= Int(fault.severity) + Int(is_watched) {
+      @contents.has_entry(held, (old self).contents.counters.get(slot))
+    }
+  }
+
+  // 5. No flood of faults that are no more serious costs the watched entry.
+
+  // The watched entry can still be found, with all its count, unless the new fault is more serious.
+  claim if was_sound {
+    every other: Fault, other_phase: Phase {
+      if (old self).is_watching(other, other_phase)
+          and Int(other.severity) >= Int(fault.severity)
+          and (old self).get(other, other_phase) is some(before) {
+        @get(other, other_phase) is some(after) and after.count >= before.count
+      }
+    }
+  }
+
+  // Even in a damaged tally, such an entry stays stored, with its counts.
+  claim every slot, held in old @contents.keys {
+    if held != pack(fault, phase)
+        and unpack(held) is some((other, other_phase))
+        and (old self).is_watching(other, other_phase)
+        and Int(other.severity) >= Int(fault.severity) {
+      @contents.has_entry(held, (old self).contents.counters.get(slot))
+    }
+  }
+
+  // The watched entry is the last of its severity to be evicted.
+  claim if was_sound
+      and succeeds
+      and result is :replaced(evicted)
+      and (old self).is_watching(evicted.fault, evicted.phase) {
+    every held in old @contents.keys {
+      held == pack(evicted.fault, evicted.phase)
+        or (unpack(held) is some((other, _)) and Int(other.severity) > Int(evicted.fault.severity))
+    }
+  }
+
+  // The watched fault goes without an entry only if the table is full of more serious ones.
+  claim if is_watched and succeeds and result is :folded {
+    every held in old @contents.keys {
+      unpack(held) is some((other, _)) and Int(other.severity) > Int(fault.severity)
+    }
+  }
 
   outcome = @add(fault, phase, once(time))
   proof if (old self).is_intact() { keeps_up(self, old self) }

@@ -14,7 +14,7 @@ internal fn Severity.level(self) -> Int {
   Int(self) + 1
 }
 
-fn severity_at(level: Int) -> Severity? { Severity.all.get(level - 1) }
+fn severity_at(level: Size) -> Severity? { Severity.all.get(level - 1) }
 
 pub type Subsystem = boiler | pump | grinder | brew_group | steam | water | power | controller
 

@@ -20,7 +20,7 @@ stack_for() {
   sed -n "s/^| $1 | \([0-9,]*\) |\$/\1/p" README.md | tr -d ,
 }
 
-run_host firmware -O2 -Wl,-z,now
+run_host tests -O2 -Wl,-z,now
 
 # The figures hold for either way of linking that keeps the dynamic loader out of a call.
 for linking in -Wl,-z,now -static; do

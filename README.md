@@ -56,7 +56,14 @@ Times can be in any unit, but the clock mustn't wrap or start over, or old entri
 
 It notices any other change to one key, and any change to one link. Changes to several at once pass if they leave a sound table, so a tally that was wiped to zeros passes as an empty one.
 
-**From C,** build with `stet release faulttally.stet --lib c --freestanding -o dist/c`. hosts/c/tests.c shows the calls, and test/hosts.sh how to link. **Link with `-Wl,-z,now` or `-static`,** or the dynamic loader takes some 3,000 more bytes of stack in the middle of a call. On x86-64 the library has about 33 KB of code, and "Further memory" gives its stack. Stet can't yet build for a microcontroller, or any 32-bit processor.
+**From C,** build with `stet release faulttally.stet --lib c --freestanding -o dist/c`. hosts/c/firmware.c shows the calls, and test/hosts.sh how to link. **Link with `-Wl,-z,now` or `-static`,** or the dynamic loader takes some 3,000 more bytes of stack in the middle of a call. On x86-64 the library has about 33 KB of code, and "Further memory" gives its stack. Stet can't yet build for a microcontroller, or any 32-bit processor.
+
+hosts/c/firmware.c prints:
+
+```text
+Code 2: count 2, from 1200 to 1950
+Watching code 2
+```
 
 **Speed.** On a full table and an x86-64 server, bench/main.stet records a repeat in about 20 ns, and a fault that's folded in 50 ns. A call that adds, evicts or removes an entry checks the links first, so an eviction takes about 1 µs.
 

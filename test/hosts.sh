@@ -20,6 +20,11 @@ stack_for() {
   sed -n "s/^| $1 | \([0-9,]*\) |\$/\1/p" README.md | tr -d ,
 }
 
+# The example has to print what README.md says it does.
+run_host firmware -O2 -Wl,-z,now > dist/firmware.txt
+sed -n '/^hosts.c.firmware.c prints:/,/^```$/p' README.md | sed -e '1,/^```text$/d' -e '$d' \
+  | diff - dist/firmware.txt
+
 run_host tests -O2 -Wl,-z,now
 
 # The figures hold for either way of linking that keeps the dynamic loader out of a call.

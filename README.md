@@ -65,6 +65,8 @@ Code 2: count 2, from 1200 to 1950
 Watching code 2
 ```
 
+**One call at a time.** `record`, `remove`, `watch`, `stop_watching` and `restore` mustn't overlap any other call on the same tally, even one that only reads. If an interrupt, a thread or a `visit` in C changes the tally during `each_entry`, entries can be skipped or repeated. A call from C stops the whole program if it's given a subsystem, severity or phase that doesn't exist.
+
 **Speed.** On a full table and an x86-64 server, bench/main.stet records a repeat in about 20 ns, and a fault that's folded in 50 ns. A call that adds, evicts or removes an entry checks the links first, so an eviction takes about 1 µs.
 
 ## Watching one fault
@@ -188,74 +190,21 @@ fn main() {
 
 Copies of the areas take 1,024 bytes more, during a restore or a save.
 
+[docs/layout.md](docs/layout.md) gives a save's bytes.
+
 With full tables whose keys all collide, a restore takes about 110 µs, and a save 50 µs.
 
-### A save's layout
-Numbers are unsigned and little-endian on every processor.
-
-| Offset | Size | Contents |
-|-|-|-|
-| 0 | 1 | The stamp: 2 if the area's last byte was 1 before this save, and otherwise 1 |
-| 1 | 3 | `FT1`, in ASCII |
-| 4 | 4 | The save's number: one more than these bytes of the other area, wrapping to 0 |
-| 8 | 384 | 32 rows for entries, in any order |
-| 392 | 96 | 8 rows for totals, in the order of their subsystems |
-| 488 | 2 | The watched combination's label, or 0 for none, as in saves from before there was a watch |
-| 490 | 17 | Zeros |
-| 507 | 4 | The CRC-32 of bytes 0 to 506, as in zip |
-| 511 | 1 | The stamp again |
-
-A row has a label (2 bytes), a count (2), a first time (4) and a last time (4). It's unused if its count is 0. An entry's label has, from the top bit down, its severity plus one (2 bits), subsystem (3), code (8) and phase (3). A total's label is its worst severity. Severities, subsystems and phases count from 0, in fault.stet's order. The watch has an entry's label, and counts as none if its top two bits are 0.
-
-A save is whole if its stamps agree, `FT1` and the CRC are right, each used row has a valid label, and no two entries share one. The stamps can't agree partway through a write, so surviving a power cut doesn't rest on the CRC. Random damage passes the CRC about once in 4 billion times.
-
-Of two good saves, B is the newest if its number is ahead of A's by 1 to 2³¹ − 1, counting around the wrap. Otherwise A is.
-
 ## What's proved
-Two limits apply throughout:
-- **One call at a time.** `record`, `remove`, `watch`, `stop_watching` and `restore` mustn't overlap any other call on the same tally, even one that only reads. If an interrupt, a thread or a `visit` in C changes the tally during `each_entry`, entries can be skipped or repeated.
-- **Sums are exact only until a counter saturates.** A subsystem's *sum* is the counts of its entries and its total, added up. A rule about a sum holds if none of those counts has reached 65,535 by the end of the call.
-
-**For any sequence of calls on a new tally,** as long as nothing else writes over its memory:
-- A new tally is empty, and watches nothing. `record`, `remove`, `get` and `check` never fail.
-- **Removing an entry never makes another unreachable.** `remove` returns what `get` would have. After a `remove` or a `record`, `get` finds every other entry as it was, apart from one that's reported as evicted.
-- **A serious fault is never evicted for a less serious one.** `record` evicts a serious or critical entry only for a more serious fault, or for a watched one that's as serious.
-- **No flood of faults that are no more serious costs the watched entry,** or any of its count. Even a more serious fault evicts it only if every other entry is more serious than it.
-- **Every occurrence is counted,** in its own entry or else in its subsystem's total, as `record` reports. An entry that's evicted or removed goes into its subsystem's total. Each count grows by just that much, up to 65,535, and no other total changes.
-- `record` and `remove` keep first and last times and a total's worst severity right, even once the count is saturated.
-- **A counter at its maximum stays there, and is flagged.** If a flagged entry is evicted or removed, its total is flagged. Only a count of 65,535 is flagged.
-
-**For saving and restoring such a tally,** whatever bytes the areas hold:
-- **If power fails at any byte of a save, a restart gives that save or the one before, exactly.** After all 512 bytes, a new tally that's restored has the saved entries, totals and watch. After fewer, it has what it would have had before the write began. The area may first be erased to 0 or to 255. A cut partway through the erase is only tested, and one that leaves a byte half written is neither proved nor tested.
-- Unless it's refused, `save` has nothing to write if the newest good save has the same entries, totals and watch, and otherwise it always has something.
-- **A new tally that's restored watches just what the newest good save was watching.** So does any other that has no watch. One that has a watch keeps it.
-- **Restoring counts every saved and start-up occurrence once.** Each subsystem's sum is the saved one plus the start-up one, and no total's count goes down. An entry that stays has its saved and start-up counts and times combined. If one is left out, its total has at least its count. If anything was recorded before the restore, the totals' times and worst severities are only tested.
-- **Restoring never evicts a serious fault for a less serious one.** An entry is left out only if the table ends up full of entries that are at least as serious. The watched entry is left out only if they're all more serious.
-- **Restoring never damages the tally,** so the rules above go on holding. With no good save, it changes no entry, total or watch.
-- Until the tally is restored, `save` is refused and `restore` succeeds. From then on, `restore` is refused, and `save` is refused only if the tally is behind.
-- **The tally is never behind a save that it restored or made,** whatever it has recorded, evicted or removed since.
-- A good save with any one byte changed is never restored.
-
-**For any tally that passes `check`,** even one that was written over:
-- `get` finds every entry that's stored. `record`, `remove` and `get` don't fail, and `check` passes afterward.
-- **`save` never gives bytes to write while the tally is behind the newest good save.** Once the tally is restored, it fails with `OutOfTurn.behind` just then.
-- `check` notices any change to one link. It notices any change to one key too, apart from those under "What `check` can't see".
-
-**Whatever is in the tally's memory:**
-- When another fault is recorded, a serious or critical entry stays stored, with its counts, unless that fault is more serious, or is as serious and watched. The watched entry is evicted only for a more serious fault. Removing an entry leaves every other stored, with its counts. But in a damaged tally, `get` may not find an entry that's stored.
-- When `record` or `remove` adds, evicts or removes an entry, `get` still finds every other that it found before, with the same counts.
-- `record` evicts only from a full table, and only the least serious entry. Between equals, it's the one that has been quiet longest, not counting the watched entry.
-- `record` reports a fault as folded only if the table is full, no entry is less serious, and no entry is minor, apart from the watched one. The watched fault is folded only if every entry is more serious.
-- A `record`, even one that fails, adds exactly one to its subsystem's sum, and changes no other sum. `remove` changes no sum.
-- A total's count never goes down.
-- `watch` and `stop_watching` change only the watch, and `watched` then gives what they set. Apart from `restore`, no other call changes it.
-- `latest_time` is the highest last time of any total, or any entry whose key can be read.
-- `save` and `restore` fail with `Damage` if `check` does, and only then.
-- A call that fails changes no entry, and a refused restore changes nothing at all. No call changes the keys or links of a tally that fails `check`.
-- `record`, `remove`, `watch`, `stop_watching`, `save` and `restore` never use the heap.
-- No call panics or loops forever, whatever the areas hold. It takes a release to prove that, and test/hosts.sh makes one. But a call from C stops the whole program if it's given a subsystem, severity or phase that doesn't exist.
-
-Most claims are in faulttally.stet. Those on what `check` notices are in proofs/checking.stet, the power cut's is in proved.stet, and the changed byte's is in proofs/rows.stet.
+The compiler proves these for every sequence of calls, made one at a time, as long as nothing else writes over the tally's memory. [docs/proved.md](docs/proved.md) has the exact statements, and those that hold even for a damaged tally.
+- **A serious fault is never evicted for a less serious one,** by recording or by restoring. When `record` evicts, it takes the least serious entry.
+- **Removing an entry never makes another unreachable.**
+- **Every occurrence is counted once,** in its entry or in its subsystem's total, through evictions, removals and restores. The sums are exact until a counter reaches its maximum.
+- **A counter at its maximum stays there, and is flagged.**
+- **No flood of faults that are no more serious costs the watched entry.**
+- **If power fails at any byte of a save, a restart gives that save or the one before, exactly.** That includes the watch.
+- **`save` gives nothing to write while the tally is behind,** and a tally is never behind a save that it restored or made.
+- **`check` notices any change to one link,** and a good save with any one byte changed is never restored.
+- **No call with valid arguments panics or loops forever,** whatever the areas hold. Recording, removing, watching, saving and restoring never use the heap.
 
 ## What's only tested
 - What `each_entry` and `entries` give, in what order, and that they don't fail on an undamaged tally.
@@ -264,9 +213,9 @@ Most claims are in faulttally.stet. Those on what `check` notices are in proofs/
 - The order in which start-up entries arrive, and which of equally serious entries a restore leaves out. These are compared with the plain version too, as are a restored tally's totals, and how it goes on recording, evicting and removing.
 - Whether `restore` reports an area as good, blank or spoiled, and which it says it used.
 - Which of two good saves is the newest, unless one has just been written beside the other.
-- That a save has the layout above. Two are compared with bytes that were made independently, and one from before there was a watch is restored.
+- That a save has the documented layout. Two are compared with bytes that were made independently, and one from before there was a watch is restored.
 - The example of saving, which is examples/saving.stet, and that it reports each write that didn't take, restores no misread bit, and goes on when it's behind or at the highest time.
 - The calls from C, and the sizes of a tally and of `save`'s result.
 - The stack figures. Each call runs on just that much, as its program's first, built by gcc at `-O0`, `-Os` and `-O2` and linked both ways. Those for `restore` and `save` are also compared with the bounds in the generated header.
 
-The odds against random damage are CRC-32's. It's proved that the checksum is that one, but the odds are neither proved nor tested here.
+A power cut that leaves a byte half written is neither proved nor tested. The odds against random damage are CRC-32's. It's proved that the checksum is that one, but the odds are neither proved nor tested here.

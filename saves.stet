@@ -1,4 +1,4 @@
-// A save's bytes, whose layout is in README.md. A save has no links, and its entries are in no
+// A save's bytes, whose layout is in docs/layout.md. A save has no links, and its entries are in no
 // order, so it doesn't depend on the hash function.
 
 part proofs/rows

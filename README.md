@@ -5,26 +5,45 @@ A coalesced hash table in a few hundred bytes that tallies an espresso machine's
 A `Tally` is 512 bytes, with no pointers and no heap. It has 32 entries, each for one combination of fault and brewing phase, and a total for each of 8 subsystems. Entries and totals all have a count, and the times of their first and last occurrences. A tally can be saved, and restored after a power cut.
 
 ## Using it
-Add this folder to your program with `stet add DIR pocket/faulttally`.
+Add this folder to your program with `stet add DIR pocket/faulttally`. This is examples/recording.stet:
 
 ```stet
-import pocket/faulttally { Fault, Tally }
+import pocket/faulttally { Fault, Occurrences, Subsystem, Tally }
 
 const stalled = Fault { subsystem: :pump, code: 2, severity: :serious }
+const tank_low = Fault { subsystem: :water, code: 3, severity: :minor }
 
 fn main() {
   var tally = Tally.new()
   _ = tally.record(stalled, :extraction, 1200)  // The time is a u32, such as seconds.
   _ = tally.record(stalled, :extraction, 1950)
+  _ = tally.record(tank_low, :idle, 2000)
+  _ = tally.remove(tank_low, :idle)  // It has been repaired, so its count moves to a total.
 
-  if tally.get(stalled, :extraction) is some(seen) {
-    or_more = if seen.is_saturated() { " or more" } else { "" }
-    Console.print("{seen.count}{or_more} stalls, from {seen.first} to {seen.last}")
+  for entry in tally.entries() {
+    print_row("{entry.fault.subsystem.name} {entry.fault.code}", entry.occurrences)
   }
+
+  for subsystem in Subsystem.all {
+    total = tally.total(subsystem) else continue
+    print_row("{subsystem.name} total", total.occurrences)
+  }
+}
+
+fn print_row(label: Str, seen: Occurrences) {
+  or_more = if seen.is_saturated() { " or more" } else { "" }
+  Console.print("{label}: count {seen.count}{or_more}, from {seen.first} to {seen.last}")
 }
 ```
 
-That prints `2 stalls, from 1200 to 1950`. For a whole technician's report, build the demo with `stet build demo/main.stet -o tmp/demo`, and run `tmp/demo`.
+It prints:
+
+```text
+pump 2: count 2, from 1200 to 1950
+water total: count 1, from 2000 to 2000
+```
+
+For a whole technician's report, build the demo with `stet build demo/main.stet -o tmp/demo`, and run `tmp/demo`.
 
 | Call | What it does |
 |-|-|
@@ -70,21 +89,33 @@ Watching code 2
 **Speed.** On a full table and an x86-64 server, bench/main.stet records a repeat in about 20 ns, and a fault that's folded in 50 ns. A call that adds, evicts or removes an entry checks the links first, so an eviction takes about 1 µs.
 
 ## Watching one fault
-A technician who's chasing a fault can have the firmware watch it, in one phase. It needn't have an entry yet. The three calls never fail, and change no entry or total.
+A technician who's chasing a fault can have the firmware watch it, in one phase. It needn't have an entry yet. The three calls never fail, and change no entry or total. This is examples/watching.stet:
 
 ```stet
-tally.watch(stalled, :extraction)
-if tally.watched() is some(chased) { Console.print("Watching code {chased.fault.code}") }
-tally.stop_watching()
+import pocket/faulttally { Fault, Tally }
+
+const tank_low = Fault { subsystem: :water, code: 3, severity: :minor }
+
+fn main() {
+  var tally = Tally.new()
+  tally.watch(tank_low, :idle)
+  _ = tally.record(tank_low, :idle, 10)
+  for code in 0..100 {
+    _ = tally.record(Fault { subsystem: :grinder, code: u8(code), severity: :minor }, :grinding, 20)
+  }
+
+  if tally.get(tank_low, :idle) is some(seen) {
+    Console.print("It's still there, from {seen.first}")
+  }
+
+  tally.stop_watching()
+}
 ```
 
-In C:
+It prints:
 
-```c
-faulttally_Tally_watch(&tally, &stalled, faulttally_Phase_extraction);
-faulttally_CombinationOrNone chased = faulttally_Tally_watched(&tally);
-if (chased.is_some) printf("Watching code %d\n", chased.value.fault.code);
-faulttally_Tally_stop_watching(&tally);
+```text
+It's still there, from 10
 ```
 
 - **Getting an entry.** When it occurs in a full table, the least serious entry makes room, even if that's as serious as the watched fault. But **if every entry is more serious, the watched fault is folded,** since a serious fault is never evicted for a less serious one.
@@ -93,7 +124,7 @@ faulttally_Tally_stop_watching(&tally);
 - **Overnight.** The watch is saved. A restore takes the saved watch, unless the tally already has one, and it applies as the start-up entries arrive. So to drop a saved watch, stop watching after the restore.
 
 ## Saving and restoring
-The firmware sets aside two lasting areas, A and B, of 512 bytes each. It shows the package their bytes, and does the writing itself.
+The firmware sets aside two lasting areas, A and B, of 512 bytes each. It shows the package their bytes, and does the writing itself. This is examples/saving.stet:
 
 ```stet
 import pocket/faulttally { Area, AreaBytes, Fault, OutOfTurn, Subsystem, Tally }
@@ -156,6 +187,14 @@ fn main() {
     for _ in 0..3 { switch_on() }
   }
 }
+```
+
+It prints:
+
+```text
+A is blank, and B is blank
+A is good, and B is blank
+A is good, and B is good
 ```
 
 **Copy any storage that can misread into RAM, and pass the copies.** A call reads the same byte several times, so a bit that's wrong in just one of those reads gets past the CRC, and a wrong count or severity is restored as good. In a copy, that bit is wrong every time, and the area is reported as spoiled. Pass an area in place only if its bytes can't change during a call, whether by a misread or by a write.

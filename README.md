@@ -1,10 +1,10 @@
 # Pocket Fault Tally
 
-A coalesced hash table in a few hundred bytes that tallies an espresso machine's faults, and protects the serious ones when space runs out.
+This package remembers what has gone wrong inside an espresso machine, in 512 bytes with no pointers and no heap. The firmware records each fault, and a technician later reads how often it occurred, and when it first and last did. The record can be saved, and restored after a power cut.
 
-A `Tally` is 512 bytes, with no pointers and no heap. It has 32 entries, each for one combination of fault and brewing phase, and a total for each of 8 subsystems. Entries and totals all have a count, and the times of their first and last occurrences. A tally can be saved, and restored after a power cut.
+A *fault* has a subsystem, a code and a severity, which is `minor`, `serious` or `critical`. A `Tally` has a hash table of 32 *entries*, each of which counts one fault in one brewing phase. It also has a *total* for each of the 8 subsystems. Occurrences that lose their entry, or can't get one, are *folded*, which means that they're added to their subsystem's total.
 
-## Using it
+## Recording and reporting
 Add this folder to your program with `stet add DIR pocket/faulttally`. This is examples/recording.stet:
 
 ```stet
@@ -43,53 +43,23 @@ pump 2: count 2, from 1200 to 1950
 water total: count 1, from 2000 to 2000
 ```
 
-For a whole technician's report, build the demo with `stet build demo/main.stet -o tmp/demo`, and run `tmp/demo`.
+For a whole technician's report, run `stet run demo/main.stet`.
 
 | Call | What it does |
 |-|-|
 | `record(fault, phase, time)` | Counts one occurrence, and says where: `counted`, `added`, `replaced(entry)` or `folded`. |
+| `remove(fault, phase)` | Folds an entry, as after a repair. |
 | `get(fault, phase)` | Returns an entry's count and its first and last times. |
-| `total(subsystem)` | Returns the same for all that was folded, with its worst severity. |
-| `remove(fault, phase)` | Folds an entry into its total, as after a repair. |
-| `watch(fault, phase)` | Watches one combination, in place of any other. |
-| `stop_watching()` | Watches nothing, as a new tally does. |
-| `watched()` | Returns the combination that's watched, or none. |
-| `each_entry(visit)` | Visits every entry, even if the links are broken. |
+| `total(subsystem)` | Returns the same for a total, with its worst severity. |
 | `entries()` | Lists the entries, the most serious first. It uses the heap, and is only for Stet. |
-| `check()` | Checks every link, and fails with the flaw and its slot. It isn't a checksum (see below). |
-| `latest_time()` | Returns the highest last time of any entry or total, or none, even if the links are broken. |
-| `restore(a, b)` | Takes in the newest good save, and reports each area's state and which it used. |
-| `save(a, b)` | Returns the bytes and the area to write, or none if there's nothing to write. It's refused if the tally is behind the newest good save. |
+| `each_entry(visit)` | Visits every entry. |
+| `latest_time()` | Returns the highest last time of any entry or total, or none. |
+| `check()` | Checks the hash table's links, and fails with the flaw and its slot. |
 
-A fault is `minor`, `serious` or `critical`. When the table is full, the least serious entry is folded into its subsystem's total, and between equals, the one that has been quiet longest. A minor entry gives way to any new fault, a serious one only to a critical fault, and a critical one never does. If no entry gives way, the new fault goes into the total itself. A watch changes this between equals (see below).
-
-A count stops at 65,535, where `is_saturated()` flags it.
-
-Times can be in any unit, but the clock mustn't wrap or start over, or old entries will look newer than fresh ones. Milliseconds wrap in 49 days.
-
-**Damage.** A call fails, with `Damage`, only if something else has written over the tally's memory. A `record` that fails has still counted its occurrence, in its subsystem's total, so don't repeat it. A tally that fails `check` neither gains nor loses entries, so even a new critical fault only goes into a total. `get` may answer none for an entry that a broken link has cut off. After any `Damage`, read the tally out with `each_entry` and `total`, and start a new one, which you may restore into.
-
-**What `check` can't see.** It doesn't look at the watch, or at counts, times or totals, including a total's worst severity. Of damage to a single key, it misses:
-- A change to any other valid key that's not in the table, and that could be in that slot, since its home is earlier on the same chain, or is that slot and begins the chain. The counts then belong to another fault, phase or severity. In a vacant slot, this makes up an entry.
-- A key that's set to zero, if no link leads to or from its slot. That entry is lost, however serious.
-
-It notices any other change to one key, and any change to one link. Changes to several at once pass if they leave a sound table, so a tally that was wiped to zeros passes as an empty one.
-
-**From C,** build with `stet release faulttally.stet --lib c --freestanding -o dist/c`. hosts/c/firmware.c shows the calls, and test/hosts.sh how to link. **Link with `-Wl,-z,now` or `-static`,** or the dynamic loader takes some 3,000 more bytes of stack in the middle of a call. On x86-64 the library has about 33 KB of code, and "Further memory" gives its stack. Stet can't yet build for a microcontroller, or any 32-bit processor.
-
-hosts/c/firmware.c prints:
-
-```text
-Code 2: count 2, from 1200 to 1950
-Watching code 2
-```
-
-**One call at a time.** `record`, `remove`, `watch`, `stop_watching` and `restore` mustn't overlap any other call on the same tally, even one that only reads. If an interrupt, a thread or a `visit` in C changes the tally during `each_entry`, entries can be skipped or repeated. A call from C stops the whole program if it's given a subsystem, severity or phase that doesn't exist.
-
-**Speed.** On a full table and an x86-64 server, bench/main.stet records a repeat in about 20 ns, and a fault that's folded in 50 ns. A call that adds, evicts or removes an entry checks the links first, so an eviction takes about 1 µs.
+When the table is full, a new fault may *evict* the least serious entry, which is then folded. Between equals, it's the one that has been quiet longest. A minor entry gives way to any new fault, a serious one only to a critical fault, and a critical one never does. If no entry gives way, the new fault is folded instead. A watch changes this between equals, as the next section says.
 
 ## Watching one fault
-A technician who's chasing a fault can have the firmware watch it, in one phase. It needn't have an entry yet. The three calls never fail, and change no entry or total. This is examples/watching.stet:
+A technician who's chasing a fault can have the firmware watch it, in one phase, in place of any other. It needn't have an entry yet. `watch`, `stop_watching` and `watched` never fail, and change no entry or total. This is examples/watching.stet:
 
 ```stet
 import pocket/faulttally { Fault, Tally }
@@ -118,10 +88,7 @@ It prints:
 It's still there, from 10
 ```
 
-- **Getting an entry.** When it occurs in a full table, the least serious entry makes room, even if that's as serious as the watched fault. But **if every entry is more serious, the watched fault is folded,** since a serious fault is never evicted for a less serious one.
-- **Keeping it.** The watched entry is the last of its severity to be evicted, and gives way only to a more serious fault. If it's the only minor entry in a full table, a new minor fault is folded.
-- **Removing or evicting it** leaves the watch on.
-- **Overnight.** The watch is saved. A restore takes the saved watch, unless the tally already has one, and it applies as the start-up entries arrive. So to drop a saved watch, stop watching after the restore.
+The watched fault evicts even an entry that's as serious as itself, but **it's folded if every entry is more serious.** Its own entry is the last of its severity to be evicted, and gives way only to a more serious fault. The watch stays on if that entry is evicted or removed.
 
 ## Saving and restoring
 The firmware sets aside two lasting areas, A and B, of 512 bytes each. It shows the package their bytes, and does the writing itself. This is examples/saving.stet:
@@ -197,29 +164,64 @@ A is good, and B is blank
 A is good, and B is good
 ```
 
-**Copy any storage that can misread into RAM, and pass the copies.** A call reads the same byte several times, so a bit that's wrong in just one of those reads gets past the CRC, and a wrong count or severity is restored as good. In a copy, that bit is wrong every time, and the area is reported as spoiled. Pass an area in place only if its bytes can't change during a call, whether by a misread or by a write.
+An area is `good` if it holds a [whole save](docs/layout.md), `blank` if it's all 0 or all 255, and otherwise `spoiled`.
 
-**Writing.** Write all 512 bytes, from the first to the last. You may erase that area first, but erasing it mustn't touch the other. Always pass what the areas hold now: a copy from before the last write could send a save over the newest one.
+`restore` takes in the newest good save, if there is one, and keeps what was recorded at start-up. It first combines the totals, and the entries that both have. Each other start-up entry then arrives as a new fault would, with its whole count and both times. They arrive by earliest first time, then most serious, then lowest subsystem, code and phase. The saved watch applies as they do, unless the tally already has one, so to drop it, stop watching after the restore.
 
-**Read each write back,** from the storage itself and not a cache, and compare it with the bytes that you were given. If they differ, the write didn't take, so report that, as the example does. Nothing else will: a worn area can keep its old save, and a restart then calls it good. You may save again, which names the same area. **Never write to the other one instead,** since it has the newest good save. So until the worn area takes a write, nothing more is saved.
+`save` returns the bytes to write, and names the area that doesn't hold the newest good save, or A if neither is good. It returns none only if that save already has the same entries, totals and watch.
 
-**Areas.** An area is `good` if it holds a whole save, `blank` if it's all 0 or all 255, and otherwise `spoiled`. A save goes to the area that doesn't hold the newest good one, or to A if neither is good. If the newest already has the same entries, totals and watch, there's nothing to write.
+### Refusals
+A tally is restored once, before it's ever saved, even if both areas are blank. Otherwise the call fails with `OutOfTurn.not_restored` or `OutOfTurn.already_restored`. If the tally fails `check`, both calls fail with that `Damage` instead. A refusal changes nothing. Firmware that never saves needn't restore.
 
-**Don't copy an area from another machine.** The saves' numbers alone decide which is newest, and each machine counts its own. A copied area can be taken for the newest and hide this machine's history, which the next save then writes over. Or it can be passed over, though it was written last.
+If none of those applies, `save` still fails with `OutOfTurn.behind` if the tally is *behind* the newest good save. That means that in some subsystem, with its entries and total taken together, the save has a worse severity or a higher count, up to 65,535. The storage may have been misread or not ready at the restore, another tally may have saved since, or damage may have lowered a count. To keep the history, read the tally out and restore a new one, as the example does. What only the old tally had isn't carried over. To drop the history instead, erase both areas and save again.
 
-**Start-up faults.** A restore starts from the save, and combines totals of the same subsystem, and entries for the same combination. Each other start-up entry then arrives as a new fault would, with its whole count and both times. They arrive by earliest first time, then most serious, then lowest subsystem, code and phase. With no good save, the entries, totals and watch stay as they are. Firmware without a lasting clock has to restore before it records anything.
+## Limits and warnings
+### Calls, counts and times
+- **Make one call at a time.** `record`, `remove`, `watch`, `stop_watching` and `restore` mustn't overlap any other call on the same tally, even one that only reads. If an interrupt, a thread or a `visit` in C changes the tally during `each_entry`, entries can be skipped or repeated.
+- **A count stops at 65,535,** where `is_saturated()` flags it.
+- **The clock mustn't wrap or start over,** or old entries will look newer than fresh ones. Any unit will do, but milliseconds wrap in 49 days. Without a lasting clock, restore before you record anything, and count on from `latest_time`.
+- **A bad time stays until the history is dropped.** After a time such as 4,294,967,295, from a clock that returns -1, `latest_time` is never lower again, even if the entry is removed. So count on with an addition that stops at the highest time, as the example does, though all new faults then have that time. To be rid of it, erase both areas and restore a new tally, since the old one would save the time again.
 
-**A bad time stays until the history is dropped.** If a fault is recorded at too high a time, such as 4,294,967,295 from a clock that returns -1, `latest_time` is never lower again. Removing the entry only moves that time to its total, which is saved too. So count on with an addition that stops at the highest time, as the example does. It goes on recording and saving, but all its new faults then have that time. To drop the history, erase both areas, and restore a new tally, since the old one would save the time again.
+### Storage
+- **Pass copies of any storage that can misread.** A call reads the same byte several times, so a bit that's wrong in just one read gets past the save's checksum, and a wrong count or severity is restored as good. Pass an area in place only if its bytes can't change during a call.
+- **Pass what the areas hold now.** A copy from before the last write could send a save over the newest one.
+- **Write all 512 bytes, from the first to the last.** You may erase that area first, but erasing it mustn't touch the other.
+- **Read each write back,** from the storage itself and not a cache, and report it if it differs. Nothing else will, since a worn area can keep its old save, which a restart calls good. You may save again, which names the same area. **Never write to the other one instead,** since it has the newest good save. Until the worn area takes a write, nothing more is saved.
+- **Save soon after a restore.** A tally that missed the newest save is no longer refused once it has caught up in every subsystem, even with other faults, and the history that it missed is then lost. Nor can `save` protect an area that's still misread when it's called.
+- **A history that's been saved just once has one copy.** Until something changes there's nothing to write to the other area, so one flipped bit can lose it all.
+- **Don't copy an area from another machine.** Each machine numbers its own saves, and those numbers alone decide which is newest. A copied area can hide this machine's history, which the next save then writes over, or it can be passed over though it was written last.
 
-**Refusals.** A tally is restored once, before it's ever saved, even if both areas are blank. Otherwise the call fails with `OutOfTurn.not_restored` or `OutOfTurn.already_restored`. If the tally fails `check`, both calls fail with that `Damage` instead. A refusal changes nothing. Firmware that never saves needn't restore.
+### Damage
+A call fails with `Damage` only if something else has written over the tally's memory. A `record` that fails has still counted its occurrence, in its subsystem's total, so don't repeat it. A tally that fails `check` neither gains nor loses entries, so even a new critical fault only goes into a total, and `get` may answer none for an entry that a broken link has cut off.
 
-**Falling behind.** If none of those applies, `save` is still refused, with `OutOfTurn.behind`, if the tally is behind the newest good save. Take each subsystem's entries and total together. The tally is *behind* if, in any subsystem, the save has a higher count or a worse severity. Counts are compared as stopping at 65,535. It makes no difference why: the storage may have been misread or not ready at the restore, another tally may have saved since, or damage may have lowered a count. Then do one of these:
-- **Keep the history.** Read the tally out with `each_entry` and `total`, and restore a new one, as the example does. What only the old tally had isn't carried over.
-- **Drop the history on purpose.** Erase both areas, and save again.
+After any `Damage`, read the tally out with `each_entry` and `total`, and start a new one, which you may restore into. `each_entry` and `latest_time` work even if the links are broken, though they leave out an entry whose key can't be read. An entry's *key* is the number that says its fault and phase.
 
-**A tally that has since caught up in every subsystem isn't refused,** even if it did so with other faults. Its save then takes over, and the history that it missed is lost. So save soon after a restore. Nor can `save` protect an area that's still misread when it's called.
+**`check` isn't a checksum, and damage that it can't see can be saved as good.** It notices any change to one link, and any change to one key apart from those below. It misses:
+- Any change to the watch, or to counts, times or totals, including a total's worst severity.
+- A key that's changed to another valid one that isn't in the table, and that could be in that slot, since its home slot is earlier on the same chain, or is that slot and begins the chain. The counts then belong to another fault, phase or severity. In a vacant slot, this makes up an entry.
+- A key that's set to zero, if no link leads to or from its slot. That entry is lost, however serious.
+- Several changes at once that leave a sound table. A tally that was wiped to zeros passes as an empty one.
 
-**Further memory.** Neither call uses the heap. From C on x86-64, leave this much stack for each call. The figures hold only if the firmware is linked with `-Wl,-z,now` or `-static`. Each covers the whole call, from a function that keeps its result in a local. Add your other locals, the calls that led there, your `visit` and any interrupts.
+## From C
+hosts/c/firmware.c is a short example that records, watches, saves, restores and reports. Build and run it like this:
+
+```sh
+stet release faulttally.stet --lib c --freestanding --no-tests -o dist/c
+cc -O2 -ffreestanding -c dist/c/faulttally_rt.c -o dist/faulttally_rt.o
+cc -O2 -Wl,-z,now -iquote dist/c hosts/c/firmware.c dist/faulttally_rt.o dist/c/libfaulttally.a -o dist/firmware
+dist/firmware
+```
+
+hosts/c/firmware.c prints:
+
+```text
+Code 2: count 2, from 1200 to 1950
+Watching code 2
+```
+
+Stet can't yet build for a microcontroller, or any 32-bit processor. A call from C stops the whole program if it's given a subsystem, severity or phase that doesn't exist.
+
+**Link with `-Wl,-z,now` or `-static`,** or the dynamic loader takes some 3,000 more bytes of stack in the middle of a call. If it's linked that way, firmware on x86-64 has to leave this much stack for each call:
 
 | Call | Bytes of stack |
 |-|-|
@@ -227,11 +229,9 @@ A is good, and B is good
 | `save`, with its result of 528 bytes, and copying the save to its area | 2,200 |
 | Any other | 700 |
 
-Copies of the areas take 1,024 bytes more, during a restore or a save.
+Each figure covers the whole call, from a function that keeps its result in a local. Add your other locals, the calls that led there, your `visit` and any interrupts. Copies of the areas take 1,024 bytes more, during a restore or a save.
 
-[docs/layout.md](docs/layout.md) gives a save's bytes.
-
-With full tables whose keys all collide, a restore takes about 110 µs, and a save 50 µs.
+On an x86-64 server, the library has about 31 KB of code. With a full table, bench/main.stet records a repeat in about 20 ns, a fault that's folded in 50 ns, and an eviction in 1 µs, since adding, evicting or removing an entry checks the links first. With full tables whose keys all collide, a restore takes about 110 µs, and a save 50 µs.
 
 ## What's proved
 The compiler proves these for every sequence of calls, made one at a time, as long as nothing else writes over the tally's memory. [docs/proved.md](docs/proved.md) has the exact statements, and those that hold even for a damaged tally.
@@ -241,20 +241,20 @@ The compiler proves these for every sequence of calls, made one at a time, as lo
 - **A counter at its maximum stays there, and is flagged.**
 - **No flood of faults that are no more serious costs the watched entry.**
 - **If power fails at any byte of a save, a restart gives that save or the one before, exactly.** That includes the watch.
-- **`save` gives nothing to write while the tally is behind,** and a tally is never behind a save that it restored or made.
+- **`save` never gives bytes to write while the tally is behind,** and a tally is never behind a save that it restored or made.
 - **`check` notices any change to one link,** and a good save with any one byte changed is never restored.
 - **No call with valid arguments panics or loops forever,** whatever the areas hold. Recording, removing, watching, saving and restoring never use the heap.
 
 ## What's only tested
-- What `each_entry` and `entries` give, in what order, and that they don't fail on an undamaged tally.
-- Which entry is evicted when several tie in both severity and last time. That's compared with a plain version in tests/model.tests, as are the proved rules, before and after saturation.
-- Which flaw and slot a `Damage` names, and the times and severity that a failed `record` leaves in its total.
-- The order in which start-up entries arrive, and which of equally serious entries a restore leaves out. These are compared with the plain version too, as are a restored tally's totals, and how it goes on recording, evicting and removing.
-- Whether `restore` reports an area as good, blank or spoiled, and which it says it used.
-- Which of two good saves is the newest, unless one has just been written beside the other.
-- That a save has the documented layout. Two are compared with bytes that were made independently, and one from before there was a watch is restored.
-- The example of saving, which is examples/saving.stet, and that it reports each write that didn't take, restores no misread bit, and goes on when it's behind or at the highest time.
-- The calls from C, and the sizes of a tally and of `save`'s result.
-- The stack figures. Each call runs on just that much, as its program's first, built by gcc at `-O0`, `-Os` and `-O2` and linked both ways. Those for `restore` and `save` are also compared with the bounds in the generated header.
+Tests check the following, many of them against a plain version of the tally in tests/model.tests.
+- `each_entry` and `entries` give the right entries, in the right order, and don't fail on an undamaged tally.
+- The right entry is evicted when several tie in both severity and last time.
+- A `Damage` names the right flaw and slot, and a failed `record` leaves the right times and severity in its total.
+- In a restore, start-up entries arrive in the order above, the right one of several equally serious entries is left out, and the totals get the right times and severities.
+- `restore` reports each area rightly, and says which it used. It picks the newer of two good saves, which is proved only when one has just been written beside the other.
+- A power cut partway through an erase leaves the newest save.
+- A save has the documented layout, and one from before there was a watch still restores.
+- The examples print what's shown here. The example of saving also reports each write that didn't take, restores no misread bit, and goes on when it's behind or at the highest time.
+- The calls work from C, and the sizes and stack figures hold. Each call runs on just that much stack, built by gcc at `-O0`, `-Os` and `-O2`, and linked both ways.
 
-A power cut that leaves a byte half written is neither proved nor tested. The odds against random damage are CRC-32's. It's proved that the checksum is that one, but the odds are neither proved nor tested here.
+Two things are neither proved nor tested. One is a power cut that leaves a byte half written. The other is that random damage to a save passes its checksum only about once in 4 billion times, though it's proved that the checksum is CRC-32.

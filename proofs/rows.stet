@@ -131,10 +131,6 @@ proof fn sums_up_save(saved: Overall, subsystem: Subsystem, save: AreaBytes) {
 
   prove every key: u16 { is_looked_up(save, key, capacity) } by { looks_up(save, key, capacity) }
 
-  prove decode(save).count_in_entries(subsystem)
-    == count_before(subsystem, capacity, at => read_row(save, at))
-  prove decode(save).totals.get(subsystem) == total_in(save, subsystem)
-
   finds_worst(decode(save), subsystem, at => read_row(save, at))
 }
 

@@ -3,7 +3,8 @@ set -eu
 
 # README.md's first block of one kind, such as stet or text, after it names an example.
 block_after() {
-  sed -n "\|examples/$1.stet|,\$p" README.md | sed -n "/^\`\`\`$2\$/,\$p" | sed -e 1d -e '/^```$/,$d'
+  sed -n "\|examples/$1.stet|,\$p" README.md | sed -n "/^\`\`\`$2\$/,\$p" \
+    | sed -e 1d -e '/^```$/,$d'
 }
 
 # Each example in README.md has to be the one in examples/, apart from the package's name, and has
